@@ -1,0 +1,89 @@
+// Divides a region into address zones and its holes into size bins, and numbers their locks.
+//
+// A lock's number is its key. The zones come first, by address, and then the bins, by size. That is
+// the one order in which locks are taken.
+
+// The runtime gives each of a port's providers its own lock only if there are at most 128, and the
+// largest region has 57 bins.
+pub const max_zones = 64
+
+pub type BadLayout = capacity(Int) | alignment(Int) | zones(Int)
+
+BadLayout is Shown {
+  fn text(self) -> Text {
+    match self {
+      :capacity(n) => "a capacity has to be from 1 to 2^56 bytes, and {n} isn't"
+      :alignment(n) => "an alignment has to be a positive divisor of the capacity, and {n} isn't"
+      :zones(n) => "a heap has from 1 to {max_zones} zones, and not {n}"
+    }
+  }
+}
+
+pub type Layout {
+  pub readonly capacity: Size,
+  pub readonly alignment: Size,
+  pub readonly zones: Size,
+  zone_size: Size,
+} where 1 <= alignment <= capacity and 1 <= zones <= max_zones and zone_size >= 1
+  claim @capacity % @alignment == 0
+
+Layout is Equal
+
+pub fn Layout.new(capacity: Int, alignment: Int, zones: Int) -> Layout fails BadLayout {
+  claim succeeds
+    == (1 <= capacity <= 1 << 56
+      and alignment >= 1
+      and capacity % alignment == 0
+      and 1 <= zones <= 64)
+
+  claim if succeeds {
+    result.capacity == capacity and result.alignment == alignment and result.zones == zones
+  }
+
+  if not 1 <= capacity <= 1 << 56 { fail :capacity(capacity) }
+  if not 1 <= alignment <= capacity or capacity % alignment != 0 { fail :alignment(alignment) }
+  if not 1 <= zones <= max_zones { fail :zones(zones) }
+  Layout { capacity, alignment, zones, zone_size: capacity.ceil_div(zones) }
+}
+
+// Returns the size of the block that a request for `size` bytes gets.
+pub fn Layout.block_size(self, size: Size) -> Size {
+  require 1 <= size <= @capacity
+  claim size <= result < size + @alignment and result % @alignment == 0
+  claim result <= @capacity
+
+  size.round_up(@alignment)
+}
+
+// Returns the key of the zone that has this address. The region's end belongs to the last zone.
+pub fn Layout.zone_of(self, address: Size) -> Size {
+  claim result < @zones
+
+  min(address / @zone_size, @zones - 1)
+}
+
+// Returns the key of the bin for holes of this size. There's a bin for each power of two, from the
+// alignment up.
+pub fn Layout.bin_of(self, size: Size) -> Size {
+  claim result >= @zones
+
+  @zones + max(u64(size).bit_width() - u64(@alignment).bit_width(), 0)
+}
+
+pub fn Layout.last_bin(self) -> Size {
+  claim result < 128
+
+  @bin_of(@capacity)
+}
+
+pub proof fn zones_follow_addresses(layout: Layout, lower: Size, higher: Size) {
+  require lower <= higher
+  claim layout.zone_of(lower) <= layout.zone_of(higher)
+}
+
+// A search starts at the request's own bin and goes up, so this is why it passes over no hole that
+// fits.
+pub proof fn bins_follow_sizes(layout: Layout, smaller: Size, larger: Size) {
+  require smaller <= larger
+  claim layout.bin_of(smaller) <= layout.bin_of(larger)
+}
