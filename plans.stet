@@ -1,0 +1,100 @@
+// The two changes that a heap undergoes, as plain values, and the locks that each needs.
+
+import ./layout { Layout }
+
+// The addresses from `start` up to, but not including, `end`.
+pub data Span { start: Size, end: Size } where start <= end
+
+pub fn Span.size(self) -> Size { @end - @start }
+
+pub fn Span.is_empty(self) -> Bool { @start == @end }
+
+// Gives out the part of a hole that's below `cut`.
+pub data Split { hole: Span, cut: Size } where hole.start < cut <= hole.end
+
+pub fn Split.new(hole: Span, size: Size) -> Split {
+  require 1 <= size <= hole.size()
+
+  // The block and the rest share no byte, and between them have all of the hole's and no others.
+  claim result.block().start == hole.start and result.block().size() == size
+  claim result.rest().start == result.block().end and result.rest().end == hole.end
+
+  Split { hole, cut: hole.start + size }
+}
+
+pub fn Split.block(self) -> Span { Span { start: @hole.start, end: @cut } }
+
+// What remains of the hole, which is empty after an exact fit.
+pub fn Split.rest(self) -> Span { Span { start: @cut, end: @hole.end } }
+
+pub fn Split.locks(self, layout: Layout) -> Locks {
+  claim every key: Size {
+    result.keys().has(key)
+      == (key == layout.zone_of(@hole.start)
+        or key == layout.zone_of(@cut)
+        or key == layout.zone_of(@hole.end)
+        or key == layout.bin_of(@hole.size())
+        or (@cut < @hole.end and key == layout.bin_of(@rest().size())))
+  }
+
+  var locks = Locks.only(layout.zone_of(@hole.start))
+  locks.add(layout.zone_of(@cut))
+  locks.add(layout.zone_of(@hole.end))
+  if not @rest().is_empty() { locks.add(layout.bin_of(@rest().size())) }
+  locks.add(layout.bin_of(@hole.size()))
+  locks
+}
+
+// Frees `block`, and joins it with the holes that touch it, to make `hole`.
+pub data Merge { block: Span, hole: Span } where hole.start <= block.start < block.end <= hole.end
+
+// The hole that's absorbed at the block's start, which is empty if there's none.
+pub fn Merge.below(self) -> Span { Span { start: @hole.start, end: @block.start } }
+
+// The hole that's absorbed at the block's end, which is empty if there's none.
+pub fn Merge.above(self) -> Span { Span { start: @block.end, end: @hole.end } }
+
+pub fn Merge.locks(self, layout: Layout) -> Locks {
+  claim every key: Size {
+    result.keys().has(key)
+      == (key == layout.zone_of(@hole.start)
+        or key == layout.zone_of(@block.start)
+        or key == layout.zone_of(@block.end)
+        or key == layout.zone_of(@hole.end)
+        or key == layout.bin_of(@hole.size())
+        or (@hole.start < @block.start and key == layout.bin_of(@below().size()))
+        or (@block.end < @hole.end and key == layout.bin_of(@above().size())))
+  }
+
+  smaller = min(@below().size(), @above().size())
+  larger = max(@below().size(), @above().size())
+  var locks = Locks.only(layout.zone_of(@hole.start))
+  locks.add(layout.zone_of(@block.start))
+  locks.add(layout.zone_of(@block.end))
+  locks.add(layout.zone_of(@hole.end))
+  if smaller > 0 { locks.add(layout.bin_of(smaller)) }
+  if larger > 0 { locks.add(layout.bin_of(larger)) }
+  locks.add(layout.bin_of(@hole.size()))
+  locks
+}
+
+// A merge needs the most: four zones and three bins.
+const max_locks = 7
+
+// The keys of the locks that a change holds.
+pub type Locks { slots: [Size; max_locks], count: Size } where 1 <= count <= max_locks
+  // They're always in the one fixed order, with none twice.
+  claim every i in 1..@count { @slots[i - 1] < @slots[i] }
+
+fn Locks.only(key: Size) -> Locks { Locks { slots: [key; max_locks], count: 1 } }
+
+fn Locks.add(edit self, key: Size) {
+  require @count < max_locks
+  proved require key >= @slots[@count - 1]
+
+  if key == @slots[@count - 1] { return }
+  @slots[@count] = key
+  @count += 1
+}
+
+pub fn Locks.keys(self) -> [Size] { @slots[..@count] }
