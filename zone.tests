@@ -1,0 +1,41 @@
+fn span(start: Size, end: Size) -> Span { Span { start, end } }
+
+// Returns one zone of a region of 64 bytes, whose first three blocks of 16 are in use.
+fn with_three_blocks(zones: Int, key: Size) -> Zone {
+  var zone = Zone(Layout(64, 1, zones), key)
+  for start in 0..48 by 16 { zone.split(Split(span(start, 64), 16)) }
+  zone
+}
+
+test "a block's size is recorded at both of its ends" {
+  var zone = Zone(Layout(64, 1, 1), 0)
+  zone.split(Split(span(0, 64), 24))
+  used = Tag { size: 24, is_free: false }
+  free = Tag { size: 40, is_free: true }
+  expect zone.seams == Map.of_pairs([
+    (0, Seam { above: used }),
+    (24, Seam { below: used, above: free }),
+    (64, Seam { below: free }),
+  ])
+}
+
+test "a free finds the holes on both sides, and merging leaves no tags between them" {
+  var zone = with_three_blocks(1, 0)
+  for (start, hole) in [(0, span(0, 16)), (32, span(32, 64)), (16, span(0, 64))] {
+    merge = zone.plan_merge(start) else panic("the block is in use")
+    expect merge == Merge { block: span(start, start + 16), hole }
+    zone.merge(merge)
+  }
+
+  expect zone.seams == Zone(Layout(64, 1, 1), 0).seams
+}
+
+test "there's no plan for a hole, the middle of a block or the end of the region" {
+  expect with_three_blocks(1, 0).plan_merge(each(48, 17, 64)) is none
+}
+
+test "a block that ends in another zone takes that zone to finish its plan" {
+  partial = with_three_blocks(4, 2).plan_merge(32) else panic("the block is in use")
+  expect partial.hole == span(32, 48)
+  expect with_three_blocks(4, 3).extend(partial).hole == span(32, 64)
+}
