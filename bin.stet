@@ -4,7 +4,7 @@ import sorted { SortedSet }
 import ./plans { Span }
 
 // Each hole is kept as its size and then its start, so that the best fit is the first that fits.
-pub type Bin { holes: SortedSet<(Size, Size)> = SortedSet.new() }
+internal type Bin { holes: SortedSet<(Size, Size)> = SortedSet.new() }
 
 pub fn Bin.new() -> Bin { Bin {} }
 

@@ -19,7 +19,7 @@ BadLayout is Shown {
   }
 }
 
-pub type Layout {
+internal type Layout {
   pub readonly capacity: Size,
   pub readonly alignment: Size,
   pub readonly zones: Size,

@@ -3,14 +3,14 @@
 import ./layout { Layout }
 
 // The addresses from `start` up to, but not including, `end`.
-pub data Span { start: Size, end: Size } where start <= end
+internal data Span { start: Size, end: Size } where start <= end
 
 pub fn Span.size(self) -> Size { @end - @start }
 
 pub fn Span.is_empty(self) -> Bool { @start == @end }
 
 // Gives out the part of a hole that's below `cut`.
-pub data Split { hole: Span, cut: Size } where hole.start < cut <= hole.end
+internal data Split { hole: Span, cut: Size } where hole.start < cut <= hole.end
 
 pub fn Split.new(hole: Span, size: Size) -> Split {
   require 1 <= size <= hole.size()
@@ -46,7 +46,8 @@ pub fn Split.locks(self, layout: Layout) -> Locks {
 }
 
 // Frees `block`, and joins it with the holes that touch it, to make `hole`.
-pub data Merge { block: Span, hole: Span } where hole.start <= block.start < block.end <= hole.end
+internal data Merge { block: Span, hole: Span }
+  where hole.start <= block.start < block.end <= hole.end
 
 // The hole that's absorbed at the block's start, which is empty if there's none.
 pub fn Merge.below(self) -> Span { Span { start: @hole.start, end: @block.start } }
@@ -82,7 +83,7 @@ pub fn Merge.locks(self, layout: Layout) -> Locks {
 const max_locks = 7
 
 // The keys of the locks that a change holds.
-pub type Locks { slots: [Size; max_locks], count: Size } where 1 <= count <= max_locks
+internal type Locks { slots: [Size; max_locks], count: Size } where 1 <= count <= max_locks
   // They're always in the one fixed order, with none twice.
   claim every i in 1..@count { @slots[i - 1] < @slots[i] }
 

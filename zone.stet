@@ -6,16 +6,16 @@
 import ./layout { Layout }
 import ./plans { Merge, Span, Split }
 
-pub data Tag { size: Size, is_free: Bool }
+internal data Tag { size: Size, is_free: Bool }
 
 // What lies beyond each end of the region. It's never free, so nothing merges with it.
 const wall = Tag { size: 0, is_free: false }
 
 // The two tags that meet at an address: the last of one block, and the first of the next. One
 // lookup finds both a block and its neighbor.
-pub data Seam { below: Tag = wall, above: Tag = wall }
+internal data Seam { below: Tag = wall, above: Tag = wall }
 
-pub type Zone { layout: Layout, key: Size, pub readonly seams: Map<Size, Seam> = Map() }
+internal type Zone { layout: Layout, key: Size, pub readonly seams: Map<Size, Seam> = Map() }
 
 // Returns this zone's part of a region that's all one hole.
 pub fn Zone.new(layout: Layout, key: Size) -> Zone {

@@ -1,0 +1,54 @@
+// A heap is a list of shards, each a zone or a bin with its own lock. Every operation's first
+// argument is the key that picks the shard.
+
+pub module
+
+import ./bin { Bin }
+import ./layout { Layout }
+import ./plans { Merge, Span, Split }
+import ./zone { Zone }
+
+type Part = zone(Zone) | bin(Bin)
+
+pub port type Shard { layout: Layout, part: Part }
+
+// Returns the shards of a heap that's all one hole, in the order of their keys.
+internal fn all_free(layout: Layout) -> List<Shard> {
+  var shards = List.filled_by(layout.last_bin() + 1, key => Shard {
+    layout,
+    part: if key < layout.zones { :zone(Zone(layout, key)) } else { :bin(Bin()) },
+  })
+
+  shards[layout.last_bin()].bin().add(Span { start: 0, end: layout.capacity })
+  shards
+}
+
+internal fn Shard.layout(self, _key: Int) -> Layout { @layout }
+
+internal fn Shard.best_fit(self, _key: Int, layout: Layout, size: Size) -> Span? {
+  @check_layout(layout)
+  @bin().best_fit(size)
+}
+
+internal fn Shard.add_hole(edit self, _key: Int, hole: Span) { @bin().add(hole) }
+
+internal fn Shard.remove_hole(edit self, _key: Int, hole: Span) -> Bool { @bin().remove(hole) }
+
+internal fn Shard.split(edit self, _key: Int, split: Split) { @zone().split(split) }
+
+internal fn Shard.copy_zone(self, _key: Int) -> Zone { @zone() }
+
+// A caller with another layout would pick the wrong shards, so the first step of a call tests it.
+fn Shard.check_layout(self, layout: Layout) {
+  if layout != @layout {
+    panic("a Client is used only with the heap that it was made for")
+  }
+}
+
+fn Shard.zone(self) -> edit Zone {
+  if edit @part is :zone(zone) { zone } else { panic("the key is a zone's") }
+}
+
+fn Shard.bin(self) -> edit Bin {
+  if edit @part is :bin(bin) { bin } else { panic("the key is a bin's") }
+}

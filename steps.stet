@@ -1,0 +1,88 @@
+// Each call on the heap, as a series of steps.
+//
+// A step takes all of its locks at once, and lets go of them all before it ends. A call first looks
+// around, one lock at a time, and makes a plan. Its last step locks what the plan touches, checks
+// that the plan still holds, and makes the whole change. If it doesn't hold, the call starts again.
+// So between steps the heap is always whole, and no hole is ever missing from its bin.
+
+import ./holes { Contention, Heap, Outcome }
+import ./layout { Layout }
+import ./plans { Span, Split }
+
+// What a call does next.
+internal type Stage = search(Search) | search_all(Size) | split(Split) | done(Outcome)
+
+// A search for `size` bytes, which has got as far as the bin with this key.
+internal data Search { size: Size, bin: Size }
+
+pub fn start_allocation(layout: Layout, size: Int) -> Stage {
+  if size < 1 { return :done(:refused(:bad_size)) }
+  if size > layout.capacity { return :done(:refused(:no_room)) }
+  start_search(layout, layout.block_size(size))
+}
+
+// Takes one step, and returns the stage that follows.
+pub fn advance(layout: Layout, stage: Stage, edit contention: Contention) -> Stage {
+  match stage {
+    :search(search) => search_bin(layout, search)
+    :search_all(size) => {
+      hole = search_all_bins(layout, size) else return :done(:refused(:no_room))
+      contention.holes_missed += 1
+      :split(Split(hole, size))
+    }
+    :split(split) => {
+      if commit_split(layout, split) { return :done(:allocated(split.hole.start)) }
+      contention.holes_lost += 1
+      start_search(layout, split.block().size())
+    }
+    :done(_) => panic("a call that's done has no next step")
+  }
+}
+
+fn start_search(layout: Layout, size: Size) -> Stage {
+  :search(Search { size, bin: layout.bin_of(size) })
+}
+
+fn search_bin(layout: Layout, search: Search) -> Stage {
+  if Heap.best_fit(search.bin, layout, search.size) is some(hole) {
+    :split(Split(hole, search.size))
+  } else if search.bin < layout.last_bin() {
+    :search(Search { ..search, bin: search.bin + 1 })
+  } else {
+    :search_all(search.size)
+  }
+}
+
+// A search of one bin at a time misses a hole that moves to a bin that it has passed. So before a
+// request is refused, all the bins that could serve it are searched while none can change.
+fn search_all_bins(layout: Layout, size: Size) -> Span? {
+  keys = bins_that_could_fit(layout, size)
+  atomic Heap[..keys] {
+    for key in keys {
+      if Heap.best_fit(key, layout, size) is some(hole) { return hole }
+    }
+  }
+
+  none
+}
+
+fn bins_that_could_fit(layout: Layout, size: Size) -> List<Size> {
+  first = layout.bin_of(size)
+  List.filled_by(layout.last_bin() + 1 - first, i => first + i)
+}
+
+// Returns false, and changes nothing, if the hole is no longer there.
+fn commit_split(layout: Layout, split: Split) -> Bool {
+  locks = split.locks(layout)
+  rest = split.rest()
+  atomic Heap[..locks.keys()] {
+    // A hole's entry and its tags only change together, so the entry vouches for the tags.
+    if not Heap.remove_hole(layout.bin_of(split.hole.size()), split.hole) { return false }
+    if not rest.is_empty() { Heap.add_hole(layout.bin_of(rest.size()), rest) }
+    for key in locks.keys() {
+      if key < layout.zones { Heap.split(key, split) }
+    }
+  }
+
+  true
+}
