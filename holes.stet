@@ -21,24 +21,26 @@ pub fn new(capacity: Int, alignment: Int = 1, zones: Int = 32) -> List<Shard> fa
 }
 
 // Why a call did nothing.
-pub type Refusal = no_room | bad_size
+pub type Refusal = no_room | bad_size | not_allocated
 
 Refusal is Shown {
   fn text(self) -> Text {
     match self {
       :no_room => "no hole is large enough"
       :bad_size => "a block has to have at least one byte"
+      :not_allocated => "no block that's in use starts at that offset"
     }
   }
 }
 
-pub type Outcome = allocated(Size) | refused(Refusal)
+pub type Outcome = allocated(Size) | freed | refused(Refusal)
 
 // How often calls had to repeat work because another call got in between their steps.
 // - `holes_lost`: the hole that an allocation had chosen was split or merged first.
 // - `holes_missed`: a hole that fit turned up behind a search, and was found by the last look that
 //   comes before a refusal.
-pub data Contention { holes_lost: Int = 0, holes_missed: Int = 0 }
+// - `neighbors_changed`: a free found other tags at its block's ends than it had planned for.
+pub data Contention { holes_lost: Int = 0, holes_missed: Int = 0, neighbors_changed: Int = 0 }
 
 // One thread's way into the heap. It holds no memory of its own, so it can be dropped at any time.
 // Its counts are its own, so that counting isn't one more thing for threads to compete over.
@@ -51,7 +53,16 @@ pub fn Client.allocate(edit self, size: Int) -> Size fails Refusal uses Heap {
   match @finish(steps.start_allocation(@layout, size)) {
     :allocated(offset) => offset
     :refused(refusal) => fail refusal
+    :freed => panic("an allocation frees nothing")
   }
+}
+
+// Frees the block that starts at `offset`, whichever thread allocated it, and merges it with the
+// holes on either side.
+//
+// Careful: freeing an offset twice is refused only until another block starts there.
+pub fn Client.free(edit self, offset: Int) fails Refusal uses Heap {
+  if @finish(steps.start_free(@layout, offset)) is :refused(refusal) { fail refusal }
 }
 
 fn Client.finish(edit self, first: Stage) -> Outcome {

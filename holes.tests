@@ -1,3 +1,5 @@
+import ./model { Model, expect_heap_to_match }
+
 fn used(offset: Size, size: Size) -> Block { Block { offset, size, is_free: false } }
 
 fn hole(offset: Size, size: Size) -> Block { Block { offset, size, is_free: true } }
@@ -29,4 +31,80 @@ test "a size that no heap or this heap could serve is refused" {
     expect client.allocate(each(65, Int.max_value())) fails :no_room
     expect blocks() == [hole(0, 64)]
   }
+}
+
+test "a freed block absorbs the holes on both sides" {
+  with Heap = new(64, zones: each(1, 4, 64)) {
+    var client = Client()
+    for _ in 0..4 { _ = client.allocate(16) }
+    client.free(0)
+    client.free(32)
+    expect blocks() == [hole(0, 16), used(16, 16), hole(32, 16), used(48, 16)]
+    expect client.allocate(17) fails :no_room
+    client.free(16)
+    expect blocks() == [hole(0, 48), used(48, 16)]
+    client.free(48)
+    expect client.allocate(64) == 0
+  }
+}
+
+test "only the start of a block that's in use can be freed" {
+  with Heap = new(64) {
+    var client = Client()
+    for _ in 0..2 { _ = client.allocate(16) }
+    client.free(0)
+    expect client.free(each(0, 17, 32, 64, -1, Int.max_value())) fails :not_allocated
+    expect blocks() == [hole(0, 16), used(16, 16), hole(32, 32)]
+  }
+}
+
+test "the largest region works like any other" {
+  capacity = 1 << 56
+  with Heap = new(capacity, zones: 64) {
+    var client = Client()
+    expect client.allocate(1) == 0 and client.allocate(capacity - 1) == 1
+    client.free(1)
+    client.free(0)
+    expect client.allocate(capacity) == 0
+  }
+}
+
+type Small = Int where 1 <= it <= 12
+type Action = allocate(Small) | free_a_block(u8) | free_anywhere(Small)
+
+test "calls that run alone agree with a plain heap" (
+  quarters: Small,
+  alignment: Small,
+  zones: Small,
+  actions: List<Action>,
+) {
+  capacity = 4 * quarters * alignment
+  var model = Model(capacity, alignment)
+  with Heap = new(capacity, alignment, zones) {
+    var client = Client()
+    for action in actions {
+      (outcome, expected) = match action {
+        :allocate(size) => (try_allocate(edit client, size), model.allocate(size))
+        :free_a_block(pick) => {
+          offset = model.blocks()[Int(pick) % model.blocks().size].offset
+          (try_free(edit client, offset), model.free(offset))
+        }
+        :free_anywhere(offset) => (try_free(edit client, offset), model.free(offset))
+      }
+
+      expect outcome == expected
+      expect_heap_to_match(model)
+    }
+
+    expect client.contention == Contention {}
+  }
+}
+
+fn try_allocate(edit client: Client, size: Int) -> Outcome {
+  :allocated(client.allocate(size) catch refusal { return :refused(refusal) })
+}
+
+fn try_free(edit client: Client, offset: Int) -> Outcome {
+  client.free(offset) catch refusal { return :refused(refusal) }
+  :freed
 }

@@ -34,6 +34,17 @@ internal fn Shard.add_hole(edit self, _key: Int, hole: Span) { @bin().add(hole) 
 
 internal fn Shard.remove_hole(edit self, _key: Int, hole: Span) -> Bool { @bin().remove(hole) }
 
+internal fn Shard.list_holes(self, _key: Int) -> List<Span> { @bin().list() }
+
+internal fn Shard.plan_merge(self, _key: Int, layout: Layout, start: Size) -> Merge? {
+  @check_layout(layout)
+  @zone().plan_merge(start)
+}
+
+internal fn Shard.extend(self, _key: Int, merge: Merge) -> Merge { @zone().extend(merge) }
+
+internal fn Shard.merge(edit self, _key: Int, merge: Merge) { @zone().merge(merge) }
+
 internal fn Shard.split(edit self, _key: Int, split: Split) { @zone().split(split) }
 
 internal fn Shard.copy_zone(self, _key: Int) -> Zone { @zone() }

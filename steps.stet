@@ -7,10 +7,17 @@
 
 import ./holes { Contention, Heap, Outcome }
 import ./layout { Layout }
-import ./plans { Span, Split }
+import ./plans { Merge, Span, Split }
 
 // What a call does next.
-internal type Stage = search(Search) | search_all(Size) | split(Split) | done(Outcome)
+internal type Stage =
+  | search(Search)
+  | search_all(Size)
+  | split(Split)
+  | read_start(Size)
+  | read_end(Merge)
+  | merge(Merge)
+  | done(Outcome)
 
 // A search for `size` bytes, which has got as far as the bin with this key.
 internal data Search { size: Size, bin: Size }
@@ -19,6 +26,10 @@ pub fn start_allocation(layout: Layout, size: Int) -> Stage {
   if size < 1 { return :done(:refused(:bad_size)) }
   if size > layout.capacity { return :done(:refused(:no_room)) }
   start_search(layout, layout.block_size(size))
+}
+
+pub fn start_free(layout: Layout, offset: Int) -> Stage {
+  if 0 <= offset < layout.capacity { :read_start(offset) } else { :done(:refused(:not_allocated)) }
 }
 
 // Takes one step, and returns the stage that follows.
@@ -34,6 +45,20 @@ pub fn advance(layout: Layout, stage: Stage, edit contention: Contention) -> Sta
       if commit_split(layout, split) { return :done(:allocated(split.hole.start)) }
       contention.holes_lost += 1
       start_search(layout, split.block().size())
+    }
+    :read_start(start) => match Heap.plan_merge(layout.zone_of(start), layout, start) {
+      none => :done(:refused(:not_allocated))
+      some(merge) => if crosses_zones(layout, merge.block) {
+        :read_end(merge)
+      } else {
+        :merge(merge)
+      }
+    }
+    :read_end(merge) => :merge(Heap.extend(layout.zone_of(merge.block.end), merge))
+    :merge(merge) => {
+      if commit_merge(layout, merge) { return :done(:freed) }
+      contention.neighbors_changed += 1
+      :read_start(merge.block.start)
     }
     :done(_) => panic("a call that's done has no next step")
   }
@@ -81,6 +106,38 @@ fn commit_split(layout: Layout, split: Split) -> Bool {
     if not rest.is_empty() { Heap.add_hole(layout.bin_of(rest.size()), rest) }
     for key in locks.keys() {
       if key < layout.zones { Heap.split(key, split) }
+    }
+  }
+
+  true
+}
+
+// Whether a block's two ends are in different zones, so that it takes two to find its neighbors.
+fn crosses_zones(layout: Layout, block: Span) -> Bool {
+  layout.zone_of(block.start) != layout.zone_of(block.end)
+}
+
+// Returns false, and changes nothing, if the tags at the block's ends now call for another plan.
+fn commit_merge(layout: Layout, merge: Merge) -> Bool {
+  locks = merge.locks(layout)
+  block = merge.block
+  atomic Heap[..locks.keys()] {
+    var current =
+      Heap.plan_merge(layout.zone_of(block.start), layout, block.start) else return false
+    if current.block != block { return false }
+    if crosses_zones(layout, block) { current = Heap.extend(layout.zone_of(block.end), current) }
+    if current != merge { return false }
+
+    for neighbor in [merge.below(), merge.above()] {
+      if neighbor.is_empty() { continue }
+      if not Heap.remove_hole(layout.bin_of(neighbor.size()), neighbor) {
+        panic("a block that's tagged as free is in its bin")
+      }
+    }
+
+    Heap.add_hole(layout.bin_of(merge.hole.size()), merge.hole)
+    for key in locks.keys() {
+      if key < layout.zones { Heap.merge(key, merge) }
     }
   }
 
