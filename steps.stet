@@ -64,6 +64,19 @@ pub fn advance(layout: Layout, stage: Stage, edit contention: Contention) -> Sta
   }
 }
 
+// Returns the keys of the locks that `advance` takes at this stage, in order.
+pub fn locks_for(layout: Layout, stage: Stage) -> List<Size> {
+  match stage {
+    :search(search) => [search.bin]
+    :search_all(size) => bins_that_could_fit(layout, size)
+    :split(split) => copy split.locks(layout).keys()
+    :read_start(start) => [layout.zone_of(start)]
+    :read_end(merge) => [layout.zone_of(merge.block.end)]
+    :merge(merge) => copy merge.locks(layout).keys()
+    :done(_) => []
+  }
+}
+
 fn start_search(layout: Layout, size: Size) -> Stage {
   :search(Search { size, bin: layout.bin_of(size) })
 }

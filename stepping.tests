@@ -1,0 +1,78 @@
+import ./holes { Block, Client }
+
+// Fills the start of the heap with blocks of these sizes, and then frees those at these offsets.
+fn arrange(sizes: [Int], freed: [Int]) {
+  var client = Client()
+  for size in sizes { _ = client.allocate(size) }
+  for offset in freed { client.free(offset) }
+}
+
+fn transcript(run: Replay) -> List<Text> { run.turns.map(turn => "{turn.call}: {turn.step}") }
+
+// In each test, the zones have 16 bytes, and bins 0 to 3 start at 8, 16, 32 and 64 bytes.
+with Heap = holes.new(64, alignment: 8, zones: 4) catch _ { panic("the layout is good") }
+
+test "two neighbors that are freed together become one hole" {
+  arrange([16, 16, 32], [])
+  run = replay([:free(0), :free(16)], [0, 0, 1, 1, 0, 1])
+  expect transcript(run) == [
+    "0: read_start [zone 0]",
+    "0: read_end [zone 1]",
+    "1: read_start [zone 1]",
+    "1: read_end [zone 2]",
+    "0: merge [zone 0, zone 1, bin 1]",
+    "1: merge [zone 1, zone 2, bin 1] (contended)",
+    "1: read_start [zone 1]",
+    "1: read_end [zone 2]",
+    "1: merge [zone 0, zone 1, zone 2, bin 1, bin 2]",
+  ]
+
+  expect run.outcomes == [:freed, :freed]
+  expect run.contention == [Contention {}, Contention { neighbors_changed: 1 }]
+  expect holes.blocks()[0] == Block { offset: 0, size: 32, is_free: true }
+}
+
+test "two allocations that choose the same hole get different bytes" {
+  run = replay([:allocate(32), :allocate(32)], [0, 0, 1, 1, 1, 0])
+  expect run.outcomes == [:allocated(32), :allocated(0)]
+  expect run.contention == [Contention { holes_lost: 1 }, Contention {}]
+}
+
+test "a hole that's about to be absorbed can still be allocated" {
+  arrange([16, 16, 32], [16])
+  run = replay([:free(0), :allocate(16)], [0, 0, 1, 1])
+  expect run.outcomes == [:freed, :allocated(16)]
+  expect run.contention == [Contention { neighbors_changed: 1 }, Contention {}]
+}
+
+test "an allocation whose hole was absorbed gets a part of the merged hole" {
+  arrange([16, 16, 32], [16])
+  run = replay([:free(0), :allocate(16)], [1, 0, 0, 0, 1])
+  expect run.outcomes == [:freed, :allocated(0)]
+  expect run.contention == [Contention {}, Contention { holes_lost: 1 }]
+}
+
+test "a hole that moves to a bin that a search has passed is still found" {
+  run = replay([:allocate(8), :allocate(56)], [0, 1, 1, 1, 0, 0, 0, 0])
+  expect transcript(run)[7] == "0: search_all [bin 0, bin 1, bin 2, bin 3] (contended)"
+  expect run.outcomes == [:allocated(56), :allocated(0)]
+  expect run.contention == [Contention { holes_missed: 1 }, Contention {}]
+}
+
+test "of two frees of one block, only the first to merge succeeds" {
+  arrange([16, 48], [])
+  run = replay([:free(0), :free(0)], [0, 0, 1, 1, 1])
+  expect run.outcomes == [:refused(:not_allocated), :freed]
+}
+
+test "a schedule can only name calls that have a step left" {
+  expect replay([:allocate(64)], [each(-1, 1)]) fails BadSchedule { position: 0 }
+  expect replay([:allocate(0)], [0]) fails BadSchedule { position: 0 }
+  expect replay([:allocate(64)], [0, 0, 0]) fails BadSchedule { position: 2 }
+}
+
+test "a call that's dropped before its last step has changed nothing" {
+  var call = Call(:allocate(64))
+  expect call.step()?.action == :search and call.outcome() is none
+  expect replay([:allocate(64)], []).outcomes == [:allocated(0)]
+}
