@@ -137,7 +137,6 @@ fn commit_merge(layout: Layout, merge: Merge) -> Bool {
   atomic Heap[..locks.keys()] {
     var current =
       Heap.plan_merge(layout.zone_of(block.start), layout, block.start) else return false
-    if current.block != block { return false }
     if crosses_zones(layout, block) { current = Heap.extend(layout.zone_of(block.end), current) }
     if current != merge { return false }
 
