@@ -1,0 +1,68 @@
+// Runs Clients on simulated cores, which can switch wherever a real thread could. Unlike stepping,
+// this would notice a step that lets go of a lock too soon.
+
+import cores
+import ./holes { Client, Heap }
+import ./model { Model, expect_heap_to_match }
+
+test "threads that free neighbors and allocate at once get separate bytes, and all succeed" {
+  with Heap = holes.new(12, zones: each(1, 3)) {
+    var setup = Client()
+    for _ in 0..3 { _ = setup.allocate(2) }
+
+    // The six bytes at the end have room for all three, whatever has been freed so far.
+    offsets = simulate(only: [], () => cores.map([0, 2, 4], mine => {
+      var client = Client()
+      client.free(mine)
+      client.allocate(2)
+    }))
+
+    var model = Model(12, 1)
+    for offset in offsets { expect model.give(offset, 2) }
+    expect_heap_to_match(model)
+  }
+}
+
+test "a thread isn't refused while others split and merge the only hole" {
+  with Heap = holes.new(16, zones: 2) {
+    // The sizes add up to less than the capacity, so even blocks that are never reused would fit.
+    _ = simulate(only: [], () => cores.map([1, 2, 9], size => {
+      var client = Client()
+      client.free(client.allocate(size))
+    }))
+
+    expect_heap_to_match(Model(16, 1))
+  }
+}
+
+// The hole keeps moving between the two bins, so it can dodge any search that doesn't hold both.
+test "a thread isn't refused while another moves the only hole back and forth" {
+  with Heap = holes.new(2, zones: 1) {
+    _ = simulate(only: [], () => cores.map([0, 1], _ => {
+      var client = Client()
+      for _ in 0..40 { client.free(client.allocate(1)) }
+    }))
+
+    expect_heap_to_match(Model(2, 1))
+  }
+}
+
+test "a list of the blocks is of one moment, even while threads change them" {
+  with Heap = holes.new(8, zones: 4) {
+    _ = simulate(only: [], () => cores.map([0, 3, 5], size => {
+      if size > 0 {
+        var client = Client()
+        _ = client.allocate(size)
+        return
+      }
+
+      var end = 0
+      for block in holes.blocks() {
+        expect block.offset == end
+        end += block.size
+      }
+
+      expect end == 8
+    }))
+  }
+}
