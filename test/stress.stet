@@ -1,0 +1,100 @@
+// Runs real threads on one heap, and panics if a rule breaks.
+
+import cores
+import holes { Block, Client, Heap }
+import random
+
+const threads = 8
+const rounds = 50_000
+const max_held = 3
+const max_size = 16
+
+// While a thread allocates, fewer than this many blocks are in use, so there are at most this many
+// holes. The capacity leaves one of them large enough, and any refusal is wrong.
+const max_blocks = threads * max_held
+const capacity = 2 * max_blocks * max_size
+
+// Which thread has each byte. A thread signs for a block after it allocates, and off before it
+// frees.
+type Ledger { owners: List<Int?> = List<Int?>.filled(capacity, none) }
+
+locked port Owners = Ledger { pass }
+
+fn Ledger.pass(edit self, offset: Size, size: Size, from: Int?, to: Int?) {
+  for edit owner in @owners[offset..offset + size] {
+    if owner != from { panic("a byte was given to two threads") }
+    owner = to
+  }
+}
+
+// Allocates and frees at random, and ends with `max_held` blocks in use.
+fn churn(edit client: Client, thread: Int) {
+  var rng = random.stream(1, thread), held = List<(Size, Size)>()
+  for _ in 0..rounds {
+    if held.size == max_held {
+      (offset, size) = held.swap_remove(rng.below(max_held))
+      Owners.pass(offset, size, thread, none)
+      client.free(offset)
+    }
+
+    size = rng.between(1, max_size)
+    offset = client.allocate(size)
+    Owners.pass(offset, size, none, thread)
+    held.push((offset, size))
+  }
+}
+
+fn check(is_true: Bool, rule: Str) {
+  if not is_true { panic("broken: {rule}") }
+}
+
+fn crowded_heap(zones: Int) {
+  with Heap = holes.new(capacity, zones: zones), Owners = Ledger {} {
+    cores.each(threads, thread => {
+      var client = Client()
+      churn(edit client, thread)
+      Console.print("{zones} zones, thread {thread}: {client.contention}")
+    })
+
+    blocks = holes.blocks()
+    check(blocks.count(block => not block.is_free) == max_blocks, "each held block is in use")
+    check(blocks.sum(block => block.size) == capacity, "no byte is lost")
+    for i in 1..blocks.size {
+      check(not (blocks[i - 1].is_free and blocks[i].is_free), "no two free blocks touch")
+    }
+
+    free_together(blocks.filter(block => not block.is_free), capacity)
+  }
+}
+
+// Deals the blocks out in turn, so that each one's neighbors are freed by other threads.
+fn free_together(blocks: [Block], region_size: Size) {
+  cores.each(threads, thread => {
+    var client = Client()
+    for i in thread..blocks.size by threads { client.free(blocks[i].offset) }
+  })
+
+  whole = Block { offset: 0, size: region_size, is_free: true }
+  check(holes.blocks() == [whole], "the region is one hole again")
+}
+
+// Fills the largest region to its last byte.
+fn largest_heap() {
+  count = 1 << 17
+  size = (1 << 56) / count
+  with Heap = holes.new(1 << 56, zones: 64) {
+    cores.each(threads, _ => {
+      var client = Client()
+      for _ in 0..count / threads { _ = client.allocate(size) }
+    })
+
+    blocks = holes.blocks()
+    check(blocks.size == count and blocks.all(block => not block.is_free), "the region is full")
+    free_together(blocks, 1 << 56)
+  }
+}
+
+fn main() {
+  for zones in [1, 5, 64] { crowded_heap(zones) }
+  largest_heap()
+}
