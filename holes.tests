@@ -1,3 +1,5 @@
+import sim
+import tasks
 import ./model { Model, expect_heap_to_match }
 
 fn used(offset: Size, size: Size) -> Block { Block { offset, size, is_free: false } }
@@ -66,6 +68,21 @@ test "the largest region works like any other" {
     client.free(1)
     client.free(0)
     expect client.allocate(capacity) == 0
+  }
+}
+
+test "a Client from a heap of another shape is stopped before it changes anything" {
+  sim.allow_panics(1)
+  stranger = with Heap = new(128) { Client() }
+  with Heap = new(64) {
+    _ = Client().allocate(8)
+    frees = each(false, true)
+    expect tasks.isolated(() => {
+      var client = copy stranger
+      if frees { client.free(0) } else { _ = client.allocate(8) }
+    }) fails tasks.StopReport { .. }
+
+    expect blocks() == [used(0, 8), hole(8, 56)]
   }
 }
 

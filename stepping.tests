@@ -1,3 +1,5 @@
+import sim
+import tasks
 import ./holes { Block, Client }
 
 // Fills the start of the heap with blocks of these sizes, and then frees those at these offsets.
@@ -75,4 +77,13 @@ test "a call that's dropped before its last step has changed nothing" {
   var call = Call(:allocate(64))
   expect call.step()?.action == :search and call.outcome() is none
   expect replay([:allocate(64)], []).outcomes == [:allocated(0)]
+}
+
+test "a call from a heap of another shape is stopped" {
+  sim.allow_panics(1)
+  stranger = with Heap = holes.new(128) { Call(:allocate(8)) }
+  expect tasks.isolated(() => {
+    var call = copy stranger
+    call.step()
+  }) fails tasks.StopReport { .. }
 }

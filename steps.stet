@@ -34,6 +34,11 @@ pub fn start_free(layout: Layout, offset: Int) -> Stage {
 
 // Takes one step, and returns the stage that follows.
 pub fn advance(layout: Layout, stage: Stage, edit contention: Contention) -> Stage {
+  require stage is not :done(_)
+
+  // Losing a race never gets a request refused.
+  claim if result is :done(:refused(:no_room)) { stage is :search_all(_) }
+
   match stage {
     :search(search) => search_bin(layout, search)
     :search_all(size) => {
@@ -105,6 +110,11 @@ fn search_all_bins(layout: Layout, size: Size) -> Span? {
 }
 
 fn bins_that_could_fit(layout: Layout, size: Size) -> List<Size> {
+  claim every i in 1..result.size { result[i - 1] < result[i] }
+  claim every hole_size: Size {
+    if size <= hole_size <= layout.capacity { result.has(layout.bin_of(hole_size)) }
+  }
+
   first = layout.bin_of(size)
   List.filled_by(layout.last_bin() + 1 - first, i => first + i)
 }
