@@ -16,7 +16,7 @@ pub fn Split.new(hole: Span, size: Size) -> Split {
   require 1 <= size <= hole.size()
 
   // The block and the rest share no byte, and between them have all of the hole's and no others.
-  claim result.block().start == hole.start and result.block().size() == size
+  claim result.block().start == hole.start and result.block().end == hole.start + size
   claim result.rest().start == result.block().end and result.rest().end == hole.end
 
   Split { hole, cut: hole.start + size }
@@ -33,8 +33,8 @@ pub fn Split.locks(self, layout: Layout) -> Locks {
       == (key == layout.zone_of(@hole.start)
         or key == layout.zone_of(@cut)
         or key == layout.zone_of(@hole.end)
-        or key == layout.bin_of(@hole.size())
-        or (@cut < @hole.end and key == layout.bin_of(@rest().size())))
+        or key == layout.bin_of(@hole.end - @hole.start)
+        or (@cut < @hole.end and key == layout.bin_of(@hole.end - @cut)))
   }
 
   var locks = Locks.only(layout.zone_of(@hole.start))
@@ -62,9 +62,9 @@ pub fn Merge.locks(self, layout: Layout) -> Locks {
         or key == layout.zone_of(@block.start)
         or key == layout.zone_of(@block.end)
         or key == layout.zone_of(@hole.end)
-        or key == layout.bin_of(@hole.size())
-        or (@hole.start < @block.start and key == layout.bin_of(@below().size()))
-        or (@block.end < @hole.end and key == layout.bin_of(@above().size())))
+        or key == layout.bin_of(@hole.end - @hole.start)
+        or (@hole.start < @block.start and key == layout.bin_of(@block.start - @hole.start))
+        or (@block.end < @hole.end and key == layout.bin_of(@hole.end - @block.end)))
   }
 
   smaller = min(@below().size(), @above().size())
@@ -98,4 +98,8 @@ fn Locks.add(edit self, key: Size) {
   @count += 1
 }
 
-pub fn Locks.keys(self) -> [Size] { @slots[..@count] }
+pub fn Locks.keys(self) -> [Size] {
+  claim every i in 1..result.size { result[i - 1] < result[i] }
+
+  @slots[..@count]
+}
