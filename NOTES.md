@@ -1,6 +1,7 @@
 # Notes
 
 ## Open questions about the spec
+- **Is it acceptable that programs have to add the package as `trusted`?** Stet lets only a trusted package use `atomic`, which is its way to hold several locks. Locks built by hand from flags would avoid that, and could count waits. But a thread that's stopped partway through a merge would then leave the heap locked and half changed, so `atomic` was chosen.
 - **What counts as contention?** A Stet lock doesn't report whether its caller had to wait. So the counts are of the work that a call had to repeat because another call got in between, and not of waits.
 - **Should a stale free be caught?** Callers get plain offsets, so a second free of an offset is refused only until a new block starts there. After that it frees the new block, as C's `free` would. Catching it would take a handle in place of an offset.
 - **How fine is a step?** It's taken to be one holding of locks, since no other thread can see or change what a step has locked.
@@ -11,5 +12,13 @@
 3. When all calls have finished, no two free blocks touch.
 4. A request is refused only if, at some moment during the call, no hole fits it. A hole that's being merged or split still counts.
 5. Locks are always taken in one fixed order, so threads never deadlock.
-6. A call that changes the heap locks only the zones and bins that it changes.
+6. A split or a merge locks only the zones and bins that it changes.
 7. Stepping runs the same code as threads do, and the same schedule always gives the same run.
+
+## Other rules
+- A call that runs alone gets the start of the smallest hole that fits, and the lowest of those that tie. One that overlaps others may get another hole that fits.
+- A block is its request rounded up to the alignment, which needn't be a power of two. There's no smallest hole above that.
+- A request never waits for room. A block counts as free from the moment of its merge, so a free that hasn't got that far doesn't save a request.
+- A call repeats work only because another has succeeded, so some call always finishes. There's no limit on how often one call can lose.
+- Code can reach one heap at a time, which is that of the nearest `with`. A Client or a Call that's used with a heap of another layout panics.
+- A replay fails if its schedule names a call that has finished or doesn't exist. The calls that had finished by then stay done.
