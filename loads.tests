@@ -1,0 +1,113 @@
+// Compares the heap with a plain list of blocks, on regions that are too large for model.tests.
+
+import random
+import sim
+import ./holes { Block, Client, Heap }
+
+// Every block and hole, by offset.
+type PlainHeap { alignment: Size, blocks: List<Block> }
+
+fn PlainHeap.allocate(edit self, request: Size) -> Size? {
+  size = request.ceil_div(@alignment) * @alignment
+  var best: Size? = none
+  for at, block in @blocks {
+    if not block.is_free or block.size < size { continue }
+    if best is some(other) and @blocks[other].size <= block.size { continue }
+    best = at
+  }
+
+  found = try best
+  hole = @blocks[found]
+  @blocks[found] = Block { offset: hole.offset, size, is_free: false }
+  if hole.size > size {
+    rest = Block { offset: hole.offset + size, size: hole.size - size, is_free: true }
+    @blocks.insert(found + 1, rest)
+  }
+
+  hole.offset
+}
+
+fn PlainHeap.free(edit self, offset: Size) {
+  at = @blocks.partition_point(block => block.offset < offset)
+  @blocks[at].is_free = true
+  if at + 1 < @blocks.size and @blocks[at + 1].is_free { @join_with_next(at) }
+  if at > 0 and @blocks[at - 1].is_free { @join_with_next(at - 1) }
+}
+
+fn PlainHeap.join_with_next(edit self, at: Size) {
+  next = @blocks.remove(at + 1)
+  @blocks[at].size += next.size
+}
+
+data Load { capacity: Size, alignment: Size, zones: Size, buffers: Size, rounds: Size }
+
+// Keeps replacing buffers at random, and then frees them all.
+fn compare(load: Load, seed: Int, any_size: fn(edit random.Rng) -> Size) {
+  whole = Block { offset: 0, size: load.capacity, is_free: true }
+  var plain = PlainHeap { alignment: load.alignment, blocks: [whole] }
+  var rng = random.new(seed), held = List<Size?>.filled(load.buffers, none)
+  with Heap = holes.new(load.capacity, load.alignment, load.zones) {
+    var client = Client()
+    for round in 0..load.rounds {
+      edit slot = held[rng.below(held.size)]
+      if slot.take() is some(offset) {
+        client.free(offset)
+        plain.free(offset)
+        expect client.free(offset) fails :not_allocated
+      }
+
+      size = any_size(edit rng)
+      slot = client.allocate(size) catch :no_room { none }
+      expect slot == plain.allocate(size)
+      if round % 1000 == 0 { expect holes.blocks() == plain.blocks }
+    }
+
+    expect holes.blocks() == plain.blocks
+    for slot in held {
+      if slot is some(offset) { client.free(offset) }
+    }
+
+    expect holes.blocks() == [whole]
+  }
+}
+
+// There are as many sizes in each doubling.
+fn spread_size(edit rng: random.Rng, smallest: Size, doublings: Size) -> Size {
+  low = smallest << rng.below(doublings)
+  low + rng.below(low)
+}
+
+test "rendering buffers in a tight region get the plain heap's offsets" {
+  set_time_limit(120s)
+  load = Load { capacity: 4 << 30, alignment: 256, zones: 32, buffers: 2400, rounds: 20_000 }
+  compare(load, 1, (edit rng) => spread_size(edit rng, 64 << 10, 7))
+}
+
+test "many holes of the same few sizes are given out lowest first" {
+  set_time_limit(120s)
+  unit = each(1, 12, 1 << 20, 1 << 40)
+  load = Load { capacity: 40_000 * unit, alignment: 1, zones: 3, buffers: 1500, rounds: 6000 }
+  compare(load, 2, (edit rng) => unit * rng.between(20, 23))
+}
+
+test "generated regions of any scale get the plain heap's offsets" (seed: u32) {
+  alignment = sim.one_of([1, 2, 3, 12, 255, 256, 257, 1 << 20])
+  most_units = ((1 << 56) >> Sim.below(56)) / alignment
+  units = max(1, most_units - sim.one_of([0, 1, Sim.below(most_units / 2 + 1)]))
+  buffers = 1 + Sim.below(200)
+  doublings = 1 + Sim.below(10)
+  load = Load {
+    capacity: units * alignment,
+    alignment,
+    zones: 1 + Sim.below(64),
+    buffers,
+    rounds: 3 * buffers,
+  }
+
+  smallest = max(1, (load.capacity / buffers) >> sim.one_of([doublings / 2, Sim.below(40)]))
+  compare(
+    load,
+    seed,
+    (edit rng) => min(spread_size(edit rng, min(smallest, 1 << 46), doublings), load.capacity),
+  )
+}
