@@ -1,7 +1,10 @@
 fn span(start: Size, end: Size) -> Span { Span { start, end } }
 
+// In the largest region, holes of 128 bytes or more take too many bits to pack.
+fn bin_from(smallest: Size) -> Bin { Bin(Layout(each(1 << 20, 1 << 56), 1, 1), smallest) }
+
 test "the smallest hole that fits is chosen, and then the lowest" {
-  var bin = Bin()
+  var bin = bin_from(16)
   expect bin.best_fit(1) is none
   for hole in [span(0, 30), span(90, 110), span(40, 60), span(70, 86)] { bin.add(hole) }
   expect bin.best_fit(16) == span(70, 86)
@@ -11,8 +14,17 @@ test "the smallest hole that fits is chosen, and then the lowest" {
 }
 
 test "a hole that has changed its size isn't removed" {
-  var bin = Bin()
+  var bin = bin_from(16)
   bin.add(span(0, 30))
   expect not bin.remove(span(0, 20)) and bin.list() == [span(0, 30)]
   expect bin.remove(span(0, 30)) and bin.list().is_empty()
+}
+
+test "holes that the rack has no room for are still given out in order" {
+  var bin = bin_from(1024)
+  holes = List.filled_by(40, i => span(2000 * i, 2000 * i + 1024 + i / 20))
+  stride = each(1, 7, 39)
+  for i in 0..40 { bin.add(holes[i * stride % 40]) }
+  for hole in holes { expect bin.best_fit(1) == hole and bin.remove(hole) }
+  expect bin.best_fit(1) is none
 }

@@ -70,6 +70,11 @@ pub fn Layout.bin_of(self, size: Size) -> Size {
   @zones + max(u64(size).bit_width() - u64(@alignment).bit_width(), 0)
 }
 
+// Returns the power of two at which the sizes of the bin with this key begin.
+pub fn Layout.smallest_in(self, bin: Size) -> Size {
+  1 << (bin - @zones + u64(@alignment).bit_width() - 1)
+}
+
 pub fn Layout.last_bin(self) -> Size {
   claim result < 128
 

@@ -16,7 +16,11 @@ pub port type Shard { layout: Layout, part: Part }
 internal fn all_free(layout: Layout) -> List<Shard> {
   var shards = List.filled_by(layout.last_bin() + 1, key => Shard {
     layout,
-    part: if key < layout.zones { :zone(Zone(layout, key)) } else { :bin(Bin()) },
+    part: if key < layout.zones {
+      :zone(Zone(layout, key))
+    } else {
+      :bin(Bin(layout, layout.smallest_in(key)))
+    },
   })
 
   shards[layout.last_bin()].bin().add(Span { start: 0, end: layout.capacity })
