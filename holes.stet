@@ -82,9 +82,10 @@ pub fn blocks() -> List<Block> uses Heap {
   zones = atomic Heap { List.filled_by(count, key => Heap.copy_zone(key)) }
   var found = List<Block>()
   for zone in zones {
-    for offset, seam in zone.seams {
-      if seam.above.size > 0 {
-        found.push(Block { offset, size: seam.above.size, is_free: seam.above.is_free })
+    for seam in zone.seams.list() {
+      tag = seam.above
+      if tag.size() > 0 {
+        found.push(Block { offset: seam.address, size: tag.size(), is_free: tag.is_free() })
       }
     }
   }

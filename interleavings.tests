@@ -4,7 +4,7 @@ import ./holes { Block, Client, Heap }
 import ./model { Model, expect_heap_to_match }
 import ./plans { Span }
 import ./stepping { Call, Lock, Request }
-import ./zone { Seam }
+import ./seams { Seam }
 
 // Some calls in progress, and the plain heap that the finished ones have left.
 data World { model: Model, requests: List<Request>, calls: List<Call> }
@@ -30,12 +30,13 @@ fn arrange(model: Model) {
   }
 }
 
-type Contents = zone(Map<Size, Seam>) | bin(List<Span>)
+type Contents = zone(List<Seam>) | bin(List<Span>)
 
 fn contents_by_lock() -> List<(Lock, Contents)> {
   layout = Heap.layout(0)
   List.filled_by(layout.last_bin() + 1, key => if key < layout.zones {
-    (Lock.zone(key), Contents.zone(Heap.copy_zone(key).seams))
+    seams = Heap.copy_zone(key).seams.list().sorted_by(seam => seam.address)
+    (Lock.zone(key), Contents.zone(seams))
   } else {
     (Lock.bin(key - layout.zones), Contents.bin(Heap.list_holes(key)))
   })

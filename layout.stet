@@ -62,6 +62,13 @@ pub fn Layout.zone_of(self, address: Size) -> Size {
   min(address / @zone_size, @zones - 1)
 }
 
+pub fn Layout.zone_start(self, zone: Size) -> Int { zone * @zone_size }
+
+// Returns the first address that's past this zone.
+pub fn Layout.zone_limit(self, zone: Size) -> Int {
+  if zone == @zones - 1 { Int.max_value() } else { @zone_start(zone + 1) }
+}
+
 // Returns the key of the bin for holes of this size. There's a bin for each power of two, from the
 // alignment up.
 pub fn Layout.bin_of(self, size: Size) -> Size {

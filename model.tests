@@ -60,10 +60,10 @@ pub fn expect_heap_to_match(model: Model) {
   ends = blocks.map(block => (block.offset + block.size, block.size, block.is_free))
   var tagged_ends = List<(Int, Size, Bool)>(), listed = List<Block>()
   for key in 0..layout.zones {
-    for address, seam in Heap.copy_zone(key).seams {
-      expect layout.zone_of(address) == key
-      if address > 0 {
-        tagged_ends.push((address, seam.below.size, seam.below.is_free))
+    for seam in Heap.copy_zone(key).seams.list() {
+      expect layout.zone_of(seam.address) == key
+      if seam.address > 0 {
+        tagged_ends.push((seam.address, seam.below.size(), seam.below.is_free()))
       }
     }
   }

@@ -5,65 +5,73 @@
 
 import ./layout { Layout }
 import ./plans { Merge, Span, Split }
+import ./seams { Seam, Seams, Tag }
 
-internal data Tag { size: Size, is_free: Bool }
-
-// What lies beyond each end of the region. It's never free, so nothing merges with it.
-const wall = Tag { size: 0, is_free: false }
-
-// The two tags that meet at an address: the last of one block, and the first of the next. One
-// lookup finds both a block and its neighbor.
-internal data Seam { below: Tag = wall, above: Tag = wall }
-
-internal type Zone { layout: Layout, key: Size, pub readonly seams: Map<Size, Seam> = Map() }
+// The zone's addresses are from `first` up to, but not including, `limit`.
+internal type Zone { first: Int, limit: Int, pub readonly seams: Seams = Seams() }
 
 // Returns this zone's part of a region that's all one hole.
 pub fn Zone.new(layout: Layout, key: Size) -> Zone {
-  var zone = Zone { layout, key }
-  zone.tag(Span { start: 0, end: layout.capacity }, is_free: true)
+  var zone = Zone { first: layout.zone_start(key), limit: layout.zone_limit(key) }
+  whole = Tag.free(layout.capacity)
+  for seam in [Seam { address: 0, above: whole }, Seam { address: layout.capacity, below: whole }] {
+    if zone.has(seam.address) { zone.seams.add(seam) }
+  }
+
   zone
 }
 
 // Plans to free the block at `start`, or returns none if no block that's in use starts there. If
 // the block ends in another zone, the plan leaves out the hole above it, which `extend` then adds.
-pub fn Zone.plan_merge(self, start: Size) -> Merge? {
-  seam = try @seams.get(start)
-  if seam.above.is_free or seam.above == wall { return none }
-  block = Span { start, end: start + seam.above.size }
-  hole = Span { ..block, start: if seam.below.is_free { start - seam.below.size } else { start } }
-  merge = Merge { block, hole }
+pub inline fn Zone.plan_merge(self, start: Size) -> Merge? {
+  seam = @seams.at(try @seams.find(start))
+  size = seam.above.used_size()
+  if size == 0 { return none }
+  block = Span { start, end: start + size }
+  merge = Merge { block, hole: Span { ..block, start: start - seam.below.free_size() } }
   if @has(block.end) { @extend(merge) } else { merge }
 }
 
 // Adds to a plan the hole that starts where its block ends, if there is one.
-pub fn Zone.extend(self, merge: Merge) -> Merge {
+pub inline fn Zone.extend(self, merge: Merge) -> Merge {
   // The seam is gone if another call has freed the same block since the plan was made.
-  seam = @seams.get(merge.block.end) else return merge
-  if not seam.above.is_free { return merge }
-  Merge { ..merge, hole: Span { ..merge.hole, end: merge.block.end + seam.above.size } }
+  seam = @seams.at(@seams.find(merge.block.end) else return merge)
+  Merge { ..merge, hole: Span { ..merge.hole, end: merge.block.end + seam.above.free_size() } }
 }
 
 // Makes this zone's part of a split.
-pub fn Zone.split(edit self, split: Split) {
-  @tag(split.block(), is_free: false)
-  if not split.rest().is_empty() { @tag(split.rest(), is_free: true) }
+pub inline fn Zone.split(edit self, split: Split) {
+  used = Tag.used(split.block().size())
+  if @has(split.hole.start) { @seam_at(split.hole.start).above = used }
+  var last = used
+  if not split.rest().is_empty() {
+    last = Tag.free(split.rest().size())
+    if @has(split.cut) {
+      @seams.add(Seam { address: split.cut, below: used, above: last })
+    }
+  }
+
+  if @has(split.hole.end) { @seam_at(split.hole.end).below = last }
 }
 
 // Makes this zone's part of a merge.
-pub fn Zone.merge(edit self, merge: Merge) {
+pub inline fn Zone.merge(edit self, merge: Merge) {
+  free = Tag.free(merge.hole.size())
+  if @has(merge.hole.start) { @seam_at(merge.hole.start).above = free }
+  if @has(merge.hole.end) { @seam_at(merge.hole.end).below = free }
   if not merge.below().is_empty() and @has(merge.block.start) {
-    @seams.swap_remove(merge.block.start)
+    @seams.remove(@slot_of(merge.block.start))
   }
 
-  if not merge.above().is_empty() and @has(merge.block.end) { @seams.swap_remove(merge.block.end) }
-  @tag(merge.hole, is_free: true)
+  if not merge.above().is_empty() and @has(merge.block.end) {
+    @seams.remove(@slot_of(merge.block.end))
+  }
 }
 
-fn Zone.has(self, address: Size) -> Bool { @layout.zone_of(address) == @key }
+inline fn Zone.has(self, address: Size) -> Bool { @first <= address < @limit }
 
-// Records a block's size at whichever of its ends are in this zone.
-fn Zone.tag(edit self, block: Span, is_free: Bool) {
-  tag = Tag { size: block.size(), is_free }
-  if @has(block.start) { @seams.get_or_insert(block.start, Seam {}).above = tag }
-  if @has(block.end) { @seams.get_or_insert(block.end, Seam {}).below = tag }
+inline fn Zone.slot_of(self, address: Size) -> Size {
+  @seams.find(address) else panic("a block has a tag at each end")
 }
+
+inline fn Zone.seam_at(self, address: Size) -> edit Seam { @seams.at(@slot_of(address)) }

@@ -1,5 +1,7 @@
 fn span(start: Size, end: Size) -> Span { Span { start, end } }
 
+fn seams_of(zone: Zone) -> List<Seam> { zone.seams.list().sorted_by(seam => seam.address) }
+
 // Returns one zone of a region of 64 bytes, whose first three blocks of 16 are in use.
 fn with_three_blocks(zones: Int, key: Size) -> Zone {
   var zone = Zone(Layout(64, 1, zones), key)
@@ -10,13 +12,13 @@ fn with_three_blocks(zones: Int, key: Size) -> Zone {
 test "a block's size is recorded at both of its ends" {
   var zone = Zone(Layout(64, 1, 1), 0)
   zone.split(Split(span(0, 64), 24))
-  used = Tag { size: 24, is_free: false }
-  free = Tag { size: 40, is_free: true }
-  expect zone.seams == Map.of_pairs([
-    (0, Seam { above: used }),
-    (24, Seam { below: used, above: free }),
-    (64, Seam { below: free }),
-  ])
+  used = Tag.used(24)
+  free = Tag.free(40)
+  expect seams_of(zone) == [
+    Seam { address: 0, above: used },
+    Seam { address: 24, below: used, above: free },
+    Seam { address: 64, below: free },
+  ]
 }
 
 test "a free finds the holes on both sides, and merging leaves no tags between them" {
@@ -27,7 +29,7 @@ test "a free finds the holes on both sides, and merging leaves no tags between t
     zone.merge(merge)
   }
 
-  expect zone.seams == Zone(Layout(64, 1, 1), 0).seams
+  expect seams_of(zone) == seams_of(Zone(Layout(64, 1, 1), 0))
 }
 
 test "there's no plan for a hole, the middle of a block or the end of the region" {
