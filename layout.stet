@@ -19,11 +19,13 @@ BadLayout is Shown {
   }
 }
 
+// `zone_shift` saves a division where `zone_size` is a power of two.
 internal type Layout {
   pub readonly capacity: Size,
   pub readonly alignment: Size,
   pub readonly zones: Size,
   zone_size: Size,
+  zone_shift: Int where 0 <= it <= 56,
 } where 1 <= alignment <= capacity and 1 <= zones <= max_zones and zone_size >= 1
   claim @capacity % @alignment == 0
 
@@ -43,7 +45,8 @@ pub fn Layout.new(capacity: Int, alignment: Int, zones: Int) -> Layout fails Bad
   if not 1 <= capacity <= 1 << 56 { fail :capacity(capacity) }
   if not 1 <= alignment <= capacity or capacity % alignment != 0 { fail :alignment(alignment) }
   if not 1 <= zones <= max_zones { fail :zones(zones) }
-  Layout { capacity, alignment, zones, zone_size: capacity.ceil_div(zones) }
+  zone_size = capacity.ceil_div(zones)
+  Layout { capacity, alignment, zones, zone_size, zone_shift: u64(zone_size).trailing_zeros() }
 }
 
 // Returns the size of the block that a request for `size` bytes gets.
@@ -52,14 +55,19 @@ pub fn Layout.block_size(self, size: Size) -> Size {
   claim size <= result < size + @alignment and result % @alignment == 0
   claim result <= @capacity
 
-  size.round_up(@alignment)
+  if @alignment.is_power_of_two() {
+    (size + @alignment - 1) & ~(@alignment - 1)
+  } else {
+    size.round_up(@alignment)
+  }
 }
 
 // Returns the key of the zone that has this address. The region's end belongs to the last zone.
 pub fn Layout.zone_of(self, address: Size) -> Size {
   claim result < @zones
 
-  min(address / @zone_size, @zones - 1)
+  zone = if @zone_size == 1 << @zone_shift { address >> @zone_shift } else { address / @zone_size }
+  min(zone, @zones - 1)
 }
 
 pub fn Layout.zone_start(self, zone: Size) -> Int { zone * @zone_size }

@@ -55,6 +55,12 @@ pub fn Merge.below(self) -> Span { Span { start: @hole.start, end: @block.start 
 // The hole that's absorbed at the block's end, which is empty if there's none.
 pub fn Merge.above(self) -> Span { Span { start: @block.end, end: @hole.end } }
 
+// Returns the smaller and then the larger of those two. Either side is as likely to have a hole, so
+// code that asks by size has fewer branches to guess.
+pub inline fn Merge.neighbors(self) -> (Span, Span) {
+  if @below().size() > @above().size() { (@above(), @below()) } else { (@below(), @above()) }
+}
+
 pub fn Merge.locks(self, layout: Layout) -> Locks {
   claim every key: Size {
     result.keys().has(key)

@@ -1,13 +1,15 @@
 // A small ordered set of numbers that are spread over a known range. It has a fixed amount of room,
 // and turns a number away if too many others are close to it.
 //
-// A number's top bits pick its row, and each row is kept sorted. So no operation searches or
-// branches on what it finds, which is where a tree spends its time.
+// A number's top bits pick its row, so the rows are in order, though the numbers in one aren't. A
+// row is compared all at once, with none of the hard-to-guess branches that slow a tree down.
+
+import hint
 
 const row_bits = 5
 const row_size = 8
 
-// Fills the end of a row, and is greater than any number.
+// Fills the unused slots, and is greater than any number.
 const vacant = Int.max_value()
 
 pub const max_bits = 62
@@ -26,12 +28,12 @@ pub fn Rack.new(bits: Size) -> Rack {
 
 // Returns false if there's no room for the number.
 pub inline fn Rack.add(edit self, number: Int) -> Bool {
-  if @rows.is_empty() { @rows = List.filled(1 << row_bits, [vacant; row_size]) }
+  if @rows.is_empty() { @make_rows() }
   at = number >> @shift
   edit row = @rows[at]
-  if row[row_size - 1] != vacant { return false }
-  for i in reverse 1..row_size { row[i] = min(max(row[i - 1], number), row[i]) }
-  row[0] = min(number, row[0])
+  slot = slots_with(row, vacant).trailing_zeros()
+  if slot >= row_size { return false }
+  row[slot] = number
   @occupied |= u64(1) << at
   true
 }
@@ -41,32 +43,52 @@ pub inline fn Rack.remove(edit self, number: Int) -> Bool {
   if @occupied == 0 { return false }
   at = number >> @shift
   edit row = @rows[at]
-  if row[count_below(row, number)] != number { return false }
-  for i in 0..row_size - 1 { row[i] = row[i + Int(row[i] >= number)] }
-  row[row_size - 1] = vacant
-  @occupied ^= u64(Int(row[0] == vacant)) << at
+  found = slots_with(row, number)
+  slot = found.trailing_zeros()
+  if slot >= row_size { return false }
+  @occupied ^= u64(Int((slots_with(row, vacant) | found) == 0xff)) << at
+  row[slot] = vacant
   true
 }
 
 // Returns the least number here that's at least `floor`.
 pub inline fn Rack.first_from(self, floor: Int) -> Int? {
   at = floor >> @shift
-  if @occupied >> at == 0 { return none }
-  row = @rows[at]
-  near = row[count_below(row, floor)]
-  later = @occupied >> at >> 1
-  far = if later == 0 { vacant } else { @rows[at + 1 + later.trailing_zeros()][0] }
-  found = min(far, if near >= floor { near } else { vacant })
-  if found == vacant { none } else { found }
+  rows_left = @occupied >> at
+  if rows_left == 0 { return none }
+
+  // It's in this row or the next that's occupied. If there's no such row, the last one does no
+  // harm.
+  next = min(at + 1 + (rows_left >> 1).trailing_zeros(), @rows.size - 1)
+  near = @rows[at]
+  far = @rows[next]
+  var least = vacant
+  for i in 0..row_size {
+    least = min(least, min(at_least(near[i], floor), at_least(far[i], floor)))
+  }
+
+  if least == vacant { none } else { least }
 }
 
 pub fn Rack.list(self) -> List<Int> {
-  @rows.flat_map(row => row.filter(number => number != vacant))
+  @rows.flat_map(row => row.filter(number => number != vacant)).sorted()
 }
 
-// The last slot isn't counted, so that the result is always a slot.
-inline fn count_below(row: Row, number: Int) -> Size {
-  var count = 0
-  for i in 0..row_size - 1 { count += Int(row[i] < number) }
-  count
+fn Rack.make_rows(edit self) {
+  hint.no_inline()
+  @rows = List.filled(1 << row_bits, [vacant; row_size])
+}
+
+// Returns a bit for each slot that has this number.
+inline fn slots_with(row: Row, number: Int) -> u32 {
+  var found: u32 = 0
+  for i in 0..row_size {
+    found |= if row[i] == number { u32(1) << i } else { 0 }
+  }
+
+  found
+}
+
+inline fn at_least(number: Int, floor: Int) -> Int {
+  if number >= floor { number } else { vacant }
 }

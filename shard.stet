@@ -1,5 +1,6 @@
 // A heap is a list of shards, each a zone or a bin with its own lock. Every operation's first
-// argument is the key that picks the shard.
+// argument is the key that picks the shard. Those that nearly every call uses are `simd`, so that
+// they can compare a row of a rack at once.
 
 pub module
 
@@ -29,27 +30,31 @@ internal fn all_free(layout: Layout) -> List<Shard> {
 
 internal fn Shard.layout(self, _key: Int) -> Layout { @layout }
 
-internal fn Shard.best_fit(self, _key: Int, layout: Layout, size: Size) -> Span? {
+internal simd fn Shard.best_fit(self, _key: Int, layout: Layout, size: Size) -> Span? {
   @check_layout(layout)
   @bin().best_fit(size)
 }
 
-internal fn Shard.add_hole(edit self, _key: Int, hole: Span) { @bin().add(hole) }
+internal simd fn Shard.add_hole(edit self, _key: Int, hole: Span) { @bin().add(hole) }
 
-internal fn Shard.remove_hole(edit self, _key: Int, hole: Span) -> Bool { @bin().remove(hole) }
+internal simd fn Shard.remove_hole(edit self, _key: Int, hole: Span) -> Bool { @bin().remove(hole) }
 
 internal fn Shard.list_holes(self, _key: Int) -> List<Span> { @bin().list() }
 
-internal fn Shard.plan_merge(self, _key: Int, layout: Layout, start: Size) -> Merge? {
+internal simd fn Shard.plan_merge(self, _key: Int, layout: Layout, start: Size) -> Merge? {
   @check_layout(layout)
   @zone().plan_merge(start)
 }
 
 internal fn Shard.extend(self, _key: Int, merge: Merge) -> Merge { @zone().extend(merge) }
 
+internal simd fn Shard.check_and_merge(edit self, _key: Int, merge: Merge) -> Bool {
+  @zone().check_and_merge(merge)
+}
+
 internal fn Shard.merge(edit self, _key: Int, merge: Merge) { @zone().merge(merge) }
 
-internal fn Shard.split(edit self, _key: Int, split: Split) { @zone().split(split) }
+internal simd fn Shard.split(edit self, _key: Int, split: Split) { @zone().split(split) }
 
 internal fn Shard.copy_zone(self, _key: Int) -> Zone { @zone() }
 

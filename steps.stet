@@ -5,6 +5,7 @@
 // that the plan still holds, and makes the whole change. If it doesn't hold, the call starts again.
 // So between steps the heap is always whole, and no hole is ever missing from its bin.
 
+import hint
 import ./holes { Contention, Heap, Outcome }
 import ./layout { Layout }
 import ./plans { Merge, Span, Split }
@@ -99,6 +100,7 @@ fn search_bin(layout: Layout, search: Search) -> Stage {
 // A search of one bin at a time misses a hole that moves to a bin that it has passed. So before a
 // request is refused, all the bins that could serve it are searched while none can change.
 fn search_all_bins(layout: Layout, size: Size) -> Span? {
+  hint.no_inline()
   keys = bins_that_could_fit(layout, size)
   atomic Heap[..keys] {
     for key in keys {
@@ -119,12 +121,36 @@ fn bins_that_could_fit(layout: Layout, size: Size) -> List<Size> {
   List.filled_by(layout.last_bin() + 1 - first, i => first + i)
 }
 
+// Whether a span's two ends are in different zones.
+inline fn crosses_zones(layout: Layout, span: Span) -> Bool {
+  layout.zone_of(span.start) != layout.zone_of(span.end)
+}
+
 // Returns false, and changes nothing, if the hole is no longer there.
-fn commit_split(layout: Layout, split: Split) -> Bool {
+//
+// Nearly every split or merge is inside one zone. It then names its locks, which is quicker than
+// making a list of them.
+inline fn commit_split(layout: Layout, split: Split) -> Bool {
+  if crosses_zones(layout, split.hole) { return split_across_zones(layout, split) }
+  zone = layout.zone_of(split.hole.start)
+  bin = layout.bin_of(split.hole.size())
+  rest = split.rest()
+  rest_bin = if rest.is_empty() { bin } else { layout.bin_of(rest.size()) }
+  atomic Heap[zone, rest_bin, bin] {
+    // A hole's entry and its tags only change together, so the entry vouches for the tags.
+    if not Heap.remove_hole(bin, split.hole) { return false }
+    if not rest.is_empty() { Heap.add_hole(rest_bin, rest) }
+    Heap.split(zone, split)
+  }
+
+  true
+}
+
+fn split_across_zones(layout: Layout, split: Split) -> Bool {
+  hint.no_inline()
   locks = split.locks(layout)
   rest = split.rest()
   atomic Heap[..locks.keys()] {
-    // A hole's entry and its tags only change together, so the entry vouches for the tags.
     if not Heap.remove_hole(layout.bin_of(split.hole.size()), split.hole) { return false }
     if not rest.is_empty() { Heap.add_hole(layout.bin_of(rest.size()), rest) }
     for key in locks.keys() {
@@ -135,13 +161,39 @@ fn commit_split(layout: Layout, split: Split) -> Bool {
   true
 }
 
-// Whether a block's two ends are in different zones, so that it takes two to find its neighbors.
-fn crosses_zones(layout: Layout, block: Span) -> Bool {
-  layout.zone_of(block.start) != layout.zone_of(block.end)
+// Returns false, and changes nothing, if the tags at the block's ends now call for another plan.
+inline fn commit_merge(layout: Layout, merge: Merge) -> Bool {
+  if crosses_zones(layout, merge.hole) { return merge_across_zones(layout, merge) }
+  zone = layout.zone_of(merge.hole.start)
+  bin = layout.bin_of(merge.hole.size())
+  (smaller, larger) = merge.neighbors()
+  if larger.is_empty() {
+    atomic Heap[zone, bin] {
+      if not Heap.check_and_merge(zone, merge) { return false }
+      Heap.add_hole(bin, merge.hole)
+    }
+  } else if smaller.is_empty() {
+    larger_bin = layout.bin_of(larger.size())
+    atomic Heap[zone, larger_bin, bin] {
+      if not Heap.check_and_merge(zone, merge) { return false }
+      absorb(larger_bin, larger)
+      Heap.add_hole(bin, merge.hole)
+    }
+  } else {
+    (smaller_bin, larger_bin) = (layout.bin_of(smaller.size()), layout.bin_of(larger.size()))
+    atomic Heap[zone, smaller_bin, larger_bin, bin] {
+      if not Heap.check_and_merge(zone, merge) { return false }
+      absorb(smaller_bin, smaller)
+      absorb(larger_bin, larger)
+      Heap.add_hole(bin, merge.hole)
+    }
+  }
+
+  true
 }
 
-// Returns false, and changes nothing, if the tags at the block's ends now call for another plan.
-fn commit_merge(layout: Layout, merge: Merge) -> Bool {
+fn merge_across_zones(layout: Layout, merge: Merge) -> Bool {
+  hint.no_inline()
   locks = merge.locks(layout)
   block = merge.block
   atomic Heap[..locks.keys()] {
@@ -151,10 +203,7 @@ fn commit_merge(layout: Layout, merge: Merge) -> Bool {
     if current != merge { return false }
 
     for neighbor in [merge.below(), merge.above()] {
-      if neighbor.is_empty() { continue }
-      if not Heap.remove_hole(layout.bin_of(neighbor.size()), neighbor) {
-        panic("a block that's tagged as free is in its bin")
-      }
+      if not neighbor.is_empty() { absorb(layout.bin_of(neighbor.size()), neighbor) }
     }
 
     Heap.add_hole(layout.bin_of(merge.hole.size()), merge.hole)
@@ -164,4 +213,8 @@ fn commit_merge(layout: Layout, merge: Merge) -> Bool {
   }
 
   true
+}
+
+inline fn absorb(bin: Size, neighbor: Span) {
+  if not Heap.remove_hole(bin, neighbor) { panic("a block that's tagged as free is in its bin") }
 }

@@ -68,6 +68,30 @@ pub inline fn Zone.merge(edit self, merge: Merge) {
   }
 }
 
+// Makes a merge whose edges are all in this zone. Returns false, and changes nothing, if the tags
+// at the block's ends now call for another plan.
+pub inline fn Zone.check_and_merge(edit self, merge: Merge) -> Bool {
+  lower = @seams.find(merge.block.start) else return false
+  upper = @seams.find(merge.block.end) else return false
+  if @seams.at(lower).above != Tag.used(merge.block.size())
+      or @seams.at(lower).below.free_size() != merge.below().size()
+      or @seams.at(upper).above.free_size() != merge.above().size() {
+    return false
+  }
+
+  free = Tag.free(merge.hole.size())
+  @seam_at(merge.hole.start).above = free
+  @seam_at(merge.hole.end).below = free
+
+  // This asks how many neighbors there are, as its caller has, and not which.
+  if merge.hole.size() > merge.block.size() {
+    @seams.remove(if merge.below().is_empty() { upper } else { lower })
+    if min(merge.below().size(), merge.above().size()) > 0 { @seams.remove(upper) }
+  }
+
+  true
+}
+
 inline fn Zone.has(self, address: Size) -> Bool { @first <= address < @limit }
 
 inline fn Zone.slot_of(self, address: Size) -> Size {

@@ -41,3 +41,13 @@ test "a block that ends in another zone takes that zone to finish its plan" {
   expect partial.hole == span(32, 48)
   expect with_three_blocks(4, 3).extend(partial).hole == span(32, 64)
 }
+
+test "a merge is made only if the tags still call for it" {
+  var zone = with_three_blocks(1, 0)
+  stale = zone.plan_merge(16) else panic("the block is in use")
+  neighbor = zone.plan_merge(each(0, 16, 32)) else panic("the block is in use")
+  expect zone.check_and_merge(neighbor)
+  before = seams_of(zone)
+  expect not zone.check_and_merge(stale) and not zone.check_and_merge(neighbor)
+  expect seams_of(zone) == before
+}
