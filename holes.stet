@@ -4,6 +4,7 @@
 pub module
 
 import ./layout { Layout }
+import ./pace { Pace }
 import ./shard { Shard }
 import ./steps { Stage }
 
@@ -44,7 +45,14 @@ pub data Contention { holes_lost: Int = 0, holes_missed: Int = 0, neighbors_chan
 
 // One thread's way into the heap. It holds no memory of its own, so it can be dropped at any time.
 // Its counts are its own, so that counting isn't one more thing for threads to compete over.
-pub type Client { layout: Layout, pub readonly contention: Contention = Contention {} }
+//
+// While several threads do little but call the heap, their Clients take turns, so a call can be
+// held back for some milliseconds.
+pub type Client {
+  layout: Layout,
+  pace: Pace = Pace(),
+  pub readonly contention: Contention = Contention {},
+}
 
 pub fn Client.new() -> Client uses Heap { Client { layout: Heap.layout(0) } }
 
@@ -66,6 +74,7 @@ pub fn Client.free(edit self, offset: Int) fails Refusal uses Heap {
 }
 
 fn Client.finish(edit self, first: Stage) -> Outcome {
+  @pace.count_call(@layout)
   var stage = first
   loop {
     if stage is :done(outcome) { return outcome }
@@ -75,11 +84,11 @@ fn Client.finish(edit self, first: Stage) -> Outcome {
 
 pub data Block { offset: Size, size: Size, is_free: Bool }
 
-// Returns every block and hole, by offset, as they were at one moment. It holds up all other calls
-// while it copies them.
+// Returns every block and hole, by offset, as they were at one moment. It holds up every split and
+// merge while it copies them.
 pub fn blocks() -> List<Block> uses Heap {
-  count = Heap.layout(0).zones
-  zones = atomic Heap { List.filled_by(count, key => Heap.copy_zone(key)) }
+  keys = List.filled_by(Heap.layout(0).zones, key => key)
+  zones = atomic Heap[..keys] { keys.map(key => Heap.copy_zone(key)) }
   var found = List<Block>()
   for zone in zones {
     for seam in zone.seams.list() {

@@ -86,6 +86,22 @@ test "a Client from a heap of another shape is stopped before it changes anythin
   }
 }
 
+test "a Client from another heap is stopped however many calls it has made" {
+  sim.allow_panics(1)
+  stranger = with Heap = new(128) {
+    var client = Client()
+    for _ in 0..each(30..34) { _ = client.allocate(1) }
+    client
+  }
+
+  with Heap = new(64) {
+    expect tasks.isolated(() => {
+      var client = copy stranger
+      _ = client.allocate(8)
+    }) fails tasks.StopReport { .. }
+  }
+}
+
 type Small = Int where 1 <= it <= 12
 type Action = allocate(Small) | free_a_block(u8) | free_anywhere(Small)
 

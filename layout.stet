@@ -4,7 +4,7 @@
 // the one order in which locks are taken.
 
 // The runtime gives each of a port's providers its own lock only if there are at most 128, and the
-// largest region has 57 bins.
+// largest region has 57 bins. Two more are for taking turns.
 pub const max_zones = 64
 
 pub type BadLayout = capacity(Int) | alignment(Int) | zones(Int)
@@ -95,6 +95,11 @@ pub fn Layout.last_bin(self) -> Size {
 
   @bin_of(@capacity)
 }
+
+// The last two keys are for taking turns. Each is locked by itself, between calls.
+pub fn Layout.turns_key(self) -> Size { @last_bin() + 1 }
+
+pub fn Layout.room_key(self) -> Size { @last_bin() + 2 }
 
 pub proof fn zones_follow_addresses(layout: Layout, lower: Size, higher: Size) {
   require lower <= higher

@@ -26,4 +26,5 @@ test "bins come after the zones, and double in size" {
 
 test "the largest layout has few enough locks for each to be separate" {
   expect Layout(1 << 56, 1, max_zones).last_bin() == 120
+  expect Layout(1 << 56, 1, max_zones).room_key() == 122
 }

@@ -1,15 +1,17 @@
-// A heap is a list of shards, each a zone or a bin with its own lock. Every operation's first
-// argument is the key that picks the shard. Those that nearly every call uses are `simd`, so that
-// they can compare a row of a rack at once.
+// A heap is a list of shards, each with its own lock: the zones, the bins, and two for taking
+// turns. Every operation's first argument is the key that picks the shard. Those that nearly every
+// call uses are `simd`, so that they can compare a row of a rack at once.
 
 pub module
 
 import ./bin { Bin }
 import ./layout { Layout }
+import ./pace { Room }
 import ./plans { Merge, Span, Split }
+import ./turns { Ticket, Turns }
 import ./zone { Zone }
 
-type Part = zone(Zone) | bin(Bin)
+type Part = zone(Zone) | bin(Bin) | turns(Turns) | room(Room)
 
 pub port type Shard { layout: Layout, part: Part }
 
@@ -25,6 +27,8 @@ internal fn all_free(layout: Layout) -> List<Shard> {
   })
 
   shards[layout.last_bin()].bin().add(Span { start: 0, end: layout.capacity })
+  shards.push(Shard { layout, part: :turns(Turns()) })
+  shards.push(Shard { layout, part: :room(Room()) })
   shards
 }
 
@@ -58,6 +62,19 @@ internal simd fn Shard.split(edit self, _key: Int, split: Split) { @zone().split
 
 internal fn Shard.copy_zone(self, _key: Int) -> Zone { @zone() }
 
+// This only reads, since a panic in an operation that edits would end the whole program.
+internal fn Shard.confirm_layout(self, _key: Int, layout: Layout) { @check_layout(layout) }
+
+internal fn Shard.report(edit self, _key: Int, last: Ticket) -> Ticket { @turns().report(last) }
+
+internal fn Shard.ask_again(edit self, _key: Int, last: Ticket) -> Ticket {
+  @turns().ask_again(last)
+}
+
+internal fn Shard.nap(edit self, _key: Int, naps_heard_of: Int) -> Int {
+  if edit @part is :room(room) { room.nap(naps_heard_of) } else { panic("the key is the room's") }
+}
+
 // A caller with another layout would pick the wrong shards, so the first step of a call tests it.
 fn Shard.check_layout(self, layout: Layout) {
   if layout != @layout {
@@ -71,4 +88,8 @@ fn Shard.zone(self) -> edit Zone {
 
 fn Shard.bin(self) -> edit Bin {
   if edit @part is :bin(bin) { bin } else { panic("the key is a bin's") }
+}
+
+fn Shard.turns(self) -> edit Turns {
+  if edit @part is :turns(turns) { turns } else { panic("the key is that of the turns") }
 }

@@ -66,3 +66,15 @@ test "a list of the blocks is of one moment, even while threads change them" {
     }))
   }
 }
+
+test "threads that make enough calls to take turns all finish, and are never refused" {
+  set_time_limit(120s)
+  with Heap = holes.new(3, zones: 2) {
+    _ = simulate(only: [], () => cores.map([0, 1, 2], _ => {
+      var client = Client()
+      for _ in 0..70 { client.free(client.allocate(1)) }
+    }))
+
+    expect_heap_to_match(Model(3, 1))
+  }
+}

@@ -27,10 +27,12 @@ fn Ledger.pass(edit self, offset: Size, size: Size, from: Int?, to: Int?) {
   }
 }
 
-// Allocates and frees at random, and ends with `max_held` blocks in use.
-fn churn(edit client: Client, thread: Int) {
+// Allocates and frees at random, and ends with `max_held` blocks in use. Clients that last take
+// turns, and then seldom overlap. A new one doesn't wait, so `must_race` keeps replacing it.
+fn churn(edit client: Client, thread: Int, must_race: Bool) {
   var rng = random.stream(1, thread), held = List<(Size, Size)>()
-  for _ in 0..rounds {
+  for round in 0..rounds {
+    if must_race and round % 8 == 0 { client = Client() }
     if held.size == max_held {
       (offset, size) = held.swap_remove(rng.below(max_held))
       Owners.pass(offset, size, thread, none)
@@ -48,11 +50,11 @@ fn check(is_true: Bool, rule: Str) {
   if not is_true { panic("broken: {rule}") }
 }
 
-fn crowded_heap(zones: Int) {
+fn crowded_heap(zones: Int, must_race: Bool) {
   with Heap = holes.new(capacity, zones: zones), Owners = Ledger {} {
     cores.each(threads, thread => {
       var client = Client()
-      churn(edit client, thread)
+      churn(edit client, thread, must_race)
       Console.print("{zones} zones, thread {thread}: {client.contention}")
     })
 
@@ -95,6 +97,9 @@ fn largest_heap() {
 }
 
 fn main() {
-  for zones in [1, 5, 64] { crowded_heap(zones) }
+  for zones in [1, 5, 64] {
+    for must_race in [true, false] { crowded_heap(zones, must_race) }
+  }
+
   largest_heap()
 }

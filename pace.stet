@@ -1,0 +1,73 @@
+// A Client's side of taking turns, which turns.stet explains.
+
+import hint
+import ./holes { Heap }
+import ./layout { Layout }
+import ./turns { Ticket, Wait }
+
+const batch_size = 32
+
+// Whatever the other Clients do, a call begins after this many pauses' worth of waiting.
+const max_pauses = 500
+
+// A pause takes about 0.1 ms.
+const rounds_per_pause = 12_000
+
+// Passes time without a clock, which every caller would otherwise have to allow. A chain of square
+// roots touches no memory, and leaves most of a core to any thread that shares it. Its result is
+// kept, so that the compiler can't leave it out.
+type Spinner { result: F64 = 2.0 }
+
+fn Spinner.spin(edit self, wait: Wait) {
+  for _ in 0..wait.pauses * rounds_per_pause { @result = (@result + 2.0).sqrt() }
+}
+
+// Where Clients nap. The first to come spins while it holds the room's lock, so the others sleep on
+// that lock, and leave their cores free.
+internal type Room { naps: Int = 0, spinner: Spinner = Spinner {} }
+
+pub fn Room.new() -> Room { Room {} }
+
+// Takes and returns the number of naps so far. If another has ended since the caller last heard,
+// the caller has likely slept through it, and needs none of its own.
+pub fn Room.nap(edit self, naps_heard_of: Int) -> Int {
+  if naps_heard_of == @naps {
+    @spinner.spin(:nap)
+    @naps += 1
+  }
+
+  @naps
+}
+
+internal type Pace {
+  calls_left: Int = batch_size,
+  ticket: Ticket = Ticket(),
+  naps: Int = 0,
+  spinner: Spinner = Spinner {},
+}
+
+pub fn Pace.new() -> Pace { Pace {} }
+
+// Counts a call, and may wait. That comes before the call's first step, so that a thread that's
+// stopped while it waits has lost no block.
+pub inline fn Pace.count_call(edit self, layout: Layout) {
+  @calls_left -= 1
+  if @calls_left == 0 { @end_batch(layout) }
+}
+
+fn Pace.end_batch(edit self, layout: Layout) {
+  hint.no_inline()
+  @calls_left = batch_size
+  Heap.confirm_layout(layout.turns_key(), layout)
+  @ticket = Heap.report(layout.turns_key(), @ticket)
+  var pauses = 0
+  while @ticket.wait is some(wait) and pauses < max_pauses {
+    match wait {
+      :pause => @spinner.spin(:pause)
+      :nap => @naps = Heap.nap(layout.room_key(), @naps)
+    }
+
+    pauses += wait.pauses
+    @ticket = Heap.ask_again(layout.turns_key(), @ticket)
+  }
+}
