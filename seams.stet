@@ -32,7 +32,7 @@ pub const wall = Tag.used(0)
 internal data Seam { address: Size, below: Tag = wall, above: Tag = wall }
 
 const group_size = 8
-const max_seams_per_group = 5
+const max_seams_per_group = 6
 
 // A byte of `marks` is 0 if its slot is empty, and otherwise has its top bit set. `passed` counts
 // the seams that found this group full and went on to the next.
@@ -132,14 +132,15 @@ fn Seams.grow(edit self) {
   for seam in seams { @place(seam) }
 }
 
-inline fn Seams.home_of(self, hash: u64) -> Size { Int(hash >> 8) & (@groups.size - 1) }
+inline fn Seams.home_of(self, hash: u64) -> Size { Int(hash & u64(@groups.size - 1)) }
 
 inline fn Seams.next(self, at: Size) -> Size { (at + 1) & (@groups.size - 1) }
 
-// Both halves of the product are used, so that evenly spaced addresses don't bunch up.
+// With only one multiplication, addresses that are evenly spaced by certain strides bunch up.
 inline fn hash_of(address: Size) -> u64 {
   factor: u64 = 0x9e37_79b9_7f4a_7c15
-  u64(address).mul_high(factor) ^ (u64(address) *% factor)
+  folded = u64(address).mul_high(factor) ^ (u64(address) *% factor)
+  (folded *% factor).rotate_left(32)
 }
 
 inline fn mark_of(hash: u64) -> u64 { (hash >> 57) | 0x80 }

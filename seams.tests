@@ -28,7 +28,7 @@ fn colliding_addresses() -> List<Size> {
   var found = List<Size>(), address: Size = 0
   while found.size < 40 {
     hash = hash_of(address)
-    if (hash >> 8) & 7 == 7 and mark_of(hash) == 0x80 { found.push(address) }
+    if hash & 7 == 7 and mark_of(hash) == 0x80 { found.push(address) }
     address += 1
   }
 
@@ -42,7 +42,7 @@ test "seams that collide are still found, as others are removed" (picks: List<u8
 }
 
 test "evenly spaced addresses don't bunch up" {
-  stride = each(1, 12, 256, 10_946, 832_040, 1 << 20, 1 << 32, 1 << 39)
+  stride = each(1, 12, 256, 10_946, 832_040, 1 << 20, 1 << 32, 1 << 39, 16_206_790_656)
   var seams = Seams()
   for i in 0..4000 { seams.add(seam_at(i * stride)) }
   expect seams.groups.sum(group => group.passed) < 4000
