@@ -141,3 +141,14 @@ fn try_free(edit client: Client, offset: Int) -> Outcome {
   client.free(offset) catch refusal { return :refused(refusal) }
   :freed
 }
+
+test "the largest alignments work like any other" {
+  (alignment, count) = each((1 << 56, 1), (1 << 54, 4), (3 << 52, 5), ((1 << 54) - 1, 4))
+  with Heap = new(alignment * count, alignment, zones: each(1, 64)) {
+    var client = Client()
+    for i in 0..count { expect client.allocate(1) == i * alignment }
+    expect client.allocate(1) fails :no_room
+    for i in 0..count { client.free(i * 3 % count * alignment) }
+    expect blocks() == [hole(0, alignment * count)]
+  }
+}

@@ -112,3 +112,10 @@ pub proof fn bins_follow_sizes(layout: Layout, smaller: Size, larger: Size) {
   require smaller <= larger
   claim layout.bin_of(smaller) <= layout.bin_of(larger)
 }
+
+// A zone goes by its two bounds, and a call goes by `zone_of`, so they have to agree.
+pub proof fn zones_know_their_addresses(layout: Layout, zone: Size, address: Size) {
+  require zone < layout.zones
+  claim (layout.zone_of(address) == zone)
+    == (layout.zone_start(zone) <= address < layout.zone_limit(zone))
+}

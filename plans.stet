@@ -45,6 +45,20 @@ pub fn Split.locks(self, layout: Layout) -> Locks {
   locks
 }
 
+// Returns the same keys without a list, for a split that's inside one zone: those of the zone, the
+// rest's bin and the hole's bin. After an exact fit, the last two are the same.
+pub inline fn Split.locks_in_zone(self, layout: Layout) -> (Size, Size, Size) {
+  proved require layout.zone_of(@hole.start) == layout.zone_of(@hole.end)
+  claim result.0 < result.1 <= result.2
+  claim every key: Size {
+    @locks(layout).keys().has(key) == (key == result.0 or key == result.1 or key == result.2)
+  }
+
+  bin = layout.bin_of(@hole.size())
+  rest_bin = if @rest().is_empty() { bin } else { layout.bin_of(@rest().size()) }
+  (layout.zone_of(@hole.start), rest_bin, bin)
+}
+
 // Frees `block`, and joins it with the holes that touch it, to make `hole`.
 internal data Merge { block: Span, hole: Span }
   where hole.start <= block.start < block.end <= hole.end
@@ -83,6 +97,28 @@ pub fn Merge.locks(self, layout: Layout) -> Locks {
   if larger > 0 { locks.add(layout.bin_of(larger)) }
   locks.add(layout.bin_of(@hole.size()))
   locks
+}
+
+// Returns the same keys without a list, for a merge that's inside one zone: those of the zone, and
+// the bins of the smaller neighbor, the larger and the new hole. An empty neighbor's isn't needed.
+pub inline fn Merge.locks_in_zone(self, layout: Layout) -> (Size, Size, Size, Size) {
+  proved require layout.zone_of(@hole.start) == layout.zone_of(@hole.end)
+  claim result.0 < result.1 <= result.2 <= result.3
+  claim every key: Size {
+    @locks(layout).keys().has(key)
+      == (key == result.0
+        or (not @neighbors().0.is_empty() and key == result.1)
+        or (not @neighbors().1.is_empty() and key == result.2)
+        or key == result.3)
+  }
+
+  (smaller, larger) = @neighbors()
+  (
+    layout.zone_of(@hole.start),
+    layout.bin_of(smaller.size()),
+    layout.bin_of(larger.size()),
+    layout.bin_of(@hole.size()),
+  )
 }
 
 // A merge needs the most: four zones and three bins.

@@ -132,10 +132,8 @@ inline fn crosses_zones(layout: Layout, span: Span) -> Bool {
 // making a list of them.
 inline fn commit_split(layout: Layout, split: Split) -> Bool {
   if crosses_zones(layout, split.hole) { return split_across_zones(layout, split) }
-  zone = layout.zone_of(split.hole.start)
-  bin = layout.bin_of(split.hole.size())
+  (zone, rest_bin, bin) = split.locks_in_zone(layout)
   rest = split.rest()
-  rest_bin = if rest.is_empty() { bin } else { layout.bin_of(rest.size()) }
   atomic Heap[zone, rest_bin, bin] {
     // A hole's entry and its tags only change together, so the entry vouches for the tags.
     if not Heap.remove_hole(bin, split.hole) { return false }
@@ -164,8 +162,7 @@ fn split_across_zones(layout: Layout, split: Split) -> Bool {
 // Returns false, and changes nothing, if the tags at the block's ends now call for another plan.
 inline fn commit_merge(layout: Layout, merge: Merge) -> Bool {
   if crosses_zones(layout, merge.hole) { return merge_across_zones(layout, merge) }
-  zone = layout.zone_of(merge.hole.start)
-  bin = layout.bin_of(merge.hole.size())
+  (zone, smaller_bin, larger_bin, bin) = merge.locks_in_zone(layout)
   (smaller, larger) = merge.neighbors()
   if larger.is_empty() {
     atomic Heap[zone, bin] {
@@ -173,14 +170,12 @@ inline fn commit_merge(layout: Layout, merge: Merge) -> Bool {
       Heap.add_hole(bin, merge.hole)
     }
   } else if smaller.is_empty() {
-    larger_bin = layout.bin_of(larger.size())
     atomic Heap[zone, larger_bin, bin] {
       if not Heap.check_and_merge(zone, merge) { return false }
       absorb(larger_bin, larger)
       Heap.add_hole(bin, merge.hole)
     }
   } else {
-    (smaller_bin, larger_bin) = (layout.bin_of(smaller.size()), layout.bin_of(larger.size()))
     atomic Heap[zone, smaller_bin, larger_bin, bin] {
       if not Heap.check_and_merge(zone, merge) { return false }
       absorb(smaller_bin, smaller)
