@@ -1,7 +1,6 @@
 // The holes of one range of sizes, in order of size and then of start, so that the best fit is the
 // first that fits.
 
-import hint
 import sorted { SortedSet }
 import ./layout { Layout }
 import ./plans { Span }
@@ -41,7 +40,6 @@ pub inline fn Bin.best_fit(self, size: Size) -> Span? {
 }
 
 fn Bin.best_with_others(self, size: Size, rival: Span?) -> Span? {
-  hint.no_inline()
   (hole_size, start) = @others.iter().at_least((size, 0)).first() else return rival
   if rival is some(hole) and (hole.size(), hole.start) < (hole_size, start) { return rival }
   Span { start, end: start + hole_size }
@@ -52,7 +50,6 @@ pub inline fn Bin.add(edit self, hole: Span) {
 }
 
 fn Bin.add_other(edit self, hole: Span) {
-  hint.no_inline()
   if not @others.add((hole.size(), hole.start)) { panic("a hole is listed only once") }
 }
 
@@ -61,10 +58,7 @@ pub inline fn Bin.remove(edit self, hole: Span) -> Bool {
   (@can_pack and @rack.remove(@pack(hole.size(), hole.start))) or @remove_other(hole)
 }
 
-fn Bin.remove_other(edit self, hole: Span) -> Bool {
-  hint.no_inline()
-  @others.remove((hole.size(), hole.start))
-}
+fn Bin.remove_other(edit self, hole: Span) -> Bool { @others.remove((hole.size(), hole.start)) }
 
 pub fn Bin.list(self) -> List<Span> {
   others = @others.keys().map(((size, start)) => Span { start, end: start + size })

@@ -1,6 +1,5 @@
 // A Client's side of taking turns, which turns.stet explains.
 
-import hint
 import ./holes { Heap }
 import ./layout { Layout }
 import ./turns { Ticket, Wait }
@@ -56,7 +55,6 @@ pub inline fn Pace.count_call(edit self, layout: Layout) {
 }
 
 fn Pace.end_batch(edit self, layout: Layout) {
-  hint.no_inline()
   @calls_left = batch_size
   Heap.confirm_layout(layout.turns_key(), layout)
   @ticket = Heap.report(layout.turns_key(), @ticket)

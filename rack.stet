@@ -4,8 +4,6 @@
 // A number's top bits pick its row, so the rows are in order, though the numbers in one aren't. A
 // row is compared all at once, with none of the hard-to-guess branches that slow a tree down.
 
-import hint
-
 const row_bits = 5
 const row_size = 8
 
@@ -74,10 +72,7 @@ pub fn Rack.list(self) -> List<Int> {
   @rows.flat_map(row => row.filter(number => number != vacant)).sorted()
 }
 
-fn Rack.make_rows(edit self) {
-  hint.no_inline()
-  @rows = List.filled(1 << row_bits, [vacant; row_size])
-}
+fn Rack.make_rows(edit self) { @rows = List.filled(1 << row_bits, [vacant; row_size]) }
 
 // Returns a bit for each slot that has this number.
 inline fn slots_with(row: Row, number: Int) -> u32 {

@@ -4,8 +4,6 @@
 // address's hash. So a lookup tests a whole group at once, and nearly always takes the same
 // branches.
 
-import hint
-
 // A block's size, which is stored negated if the block is free.
 internal type Tag { signed_size: Int where -(1 << 56) <= it <= 1 << 56 }
 
@@ -92,7 +90,6 @@ pub fn Seams.list(self) -> List<Seam> {
 
 // Tries every slot that could have the address, where `find` only tries the likeliest.
 fn Seams.search(self, address: Size) -> Size? {
-  hint.no_inline()
   hash = hash_of(address)
   var at = @home_of(hash)
   for _ in 0..@groups.size {
@@ -124,7 +121,6 @@ inline fn Seams.place(edit self, seam: Seam) {
 }
 
 fn Seams.grow(edit self) {
-  hint.no_inline()
   seams = @list()
   count = max(2 * @groups.size, 1)
   @groups = List.filled(count, Group {})

@@ -5,7 +5,6 @@
 // that the plan still holds, and makes the whole change. If it doesn't hold, the call starts again.
 // So between steps the heap is always whole, and no hole is ever missing from its bin.
 
-import hint
 import ./holes { Contention, Heap, Outcome }
 import ./layout { Layout }
 import ./plans { Merge, Span, Split }
@@ -100,7 +99,6 @@ fn search_bin(layout: Layout, search: Search) -> Stage {
 // A search of one bin at a time misses a hole that moves to a bin that it has passed. So before a
 // request is refused, all the bins that could serve it are searched while none can change.
 fn search_all_bins(layout: Layout, size: Size) -> Span? {
-  hint.no_inline()
   keys = bins_that_could_fit(layout, size)
   atomic Heap[..keys] {
     for key in keys {
@@ -145,7 +143,6 @@ inline fn commit_split(layout: Layout, split: Split) -> Bool {
 }
 
 fn split_across_zones(layout: Layout, split: Split) -> Bool {
-  hint.no_inline()
   locks = split.locks(layout)
   rest = split.rest()
   atomic Heap[..locks.keys()] {
@@ -188,7 +185,6 @@ inline fn commit_merge(layout: Layout, merge: Merge) -> Bool {
 }
 
 fn merge_across_zones(layout: Layout, merge: Merge) -> Bool {
-  hint.no_inline()
   locks = merge.locks(layout)
   block = merge.block
   atomic Heap[..locks.keys()] {
