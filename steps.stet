@@ -98,7 +98,9 @@ fn search_bin(layout: Layout, search: Search) -> Stage {
 
 // A search of one bin at a time misses a hole that moves to a bin that it has passed. So before a
 // request is refused, all the bins that could serve it are searched while none can change.
-fn search_all_bins(layout: Layout, size: Size) -> Span? {
+//
+// A `simd` function isn't inlined, which keeps this rare path from crowding the common ones.
+simd fn search_all_bins(layout: Layout, size: Size) -> Span? {
   keys = bins_that_could_fit(layout, size)
   atomic Heap[..keys] {
     for key in keys {
