@@ -62,17 +62,28 @@ Each *zone* of addresses has a lock, and the size tags at the ends of its blocks
 
 A call looks around one lock at a time, and makes a plan. Then it takes the two to seven locks that the plan needs, checks that it still holds, and makes the whole change. If a neighbor changed in between, it starts again. So a hole that's being merged is never out of the bins for others to miss. It can still move to a bin that a search has passed, so a request is refused only after a last search that holds every bin that could serve it. steps.stet has all of this.
 
+Threads that do little but call the heap take turns, since together they'd spend most of their time fetching each other's cache lines. One runs for about 5 ms while the others wait between calls, with no zone or bin locked. **So under that load a call can be held back for 20 ms, and at worst about 50 ms.** Threads that do more than about 0.4 µs of other work for each call run side by side. turns.stet has the rules, and NOTES.md the limits.
+
 ## Speed
-bench/main.stet keeps 2,000 buffers in a region that's 85% full. On a four-core virtual machine it made about 2 million calls a second on one thread, and 0.7 million in all on four threads that did nothing else. More threads don't add throughput under that load, as they want the same few bins. In a trial, the same tags and bins behind a single lock made 1.1 million on four threads.
+bench/main.stet keeps replacing some 2,000 buffers of 64 KiB to 8 MiB in a region of 4 GiB. These are its times for 20 million calls in all, on a four-core virtual machine, where they vary by about a tenth.
+
+| Threads | 1 | 2 | 4 | 8 |
+|-|-|-|-|-|
+| 83% full | 1.7 s | 3.1 s | 3.1 s | 3.2 s |
+| 93% full, with one request in 110 refused | 1.7 s | 3.0 s | 3.0 s | 3.1 s |
+| The whole program's peak memory | 1.8 MB | 2.0 MB | 2.1 MB | 2.6 MB |
+
+A program with one thread is faster because Stet then skips its locks. With more, over half of the running thread's time goes to taking and releasing them. Waiting for turns keeps about one more core busy. The benchmark also has threads with work between their calls, a tiny heap and a million small blocks.
 
 ## What's proved, and what's tested
 Proved:
 - A planned split divides its hole into a block of the size that was asked for and a rest, which share no byte and lose none. Rounding a size up adds less than the alignment.
-- The locks that a split or a merge asks for are those of the zones at its edges and the bins of its holes, with no others. They're listed in the one fixed order, as are the last search's. Taking them without deadlock is the job of Stet's runtime.
+- The locks that a split or a merge asks for are those of the zones at its edges and the bins of its holes, with no others. They're listed in the one fixed order, as are the last search's. A split or a merge inside one zone gets the same keys without a list, and that it names the right ones of those is only tested. Taking them without deadlock is the job of Stet's runtime.
 - A search that has begun can end in `:no_room` only at the last search, whose list of bins includes the bin of every size that would fit.
 
 Checked on every call: a step that holds several locks touches only what it has locked, and a Client searches only a heap of the layout that it was made for.
 
-Only tested: that no byte is given to two threads or lost, that no two free blocks touch, that a refusal means that no hole fit, and that a replay gives the run that it should.
+Only tested: that no byte is given to two threads or lost, that no two free blocks touch, that a refusal means that no hole fit, that a replay gives the run that it should, and that turns are shared fairly.
 - Every interleaving of any two calls on any heap of five bytes, and of any three on three bytes, is compared with a plain heap after each step, as are generated longer runs.
+- Regions of up to 2^56 bytes, and the benchmark's, give the same offsets as a plain list of blocks.
 - Clients race on simulated cores, and on eight real threads in test/stress.stet.
