@@ -78,7 +78,7 @@ A program with one thread is faster because Stet then skips its locks. With more
 ## What's proved, and what's tested
 Proved:
 - A planned split divides its hole into a block of the size that was asked for and a rest, which share no byte and lose none. Rounding a size up adds less than the alignment.
-- The locks that a split or a merge asks for are those of the zones at its edges and the bins of its holes, with no others. They're listed in the one fixed order, as are the last search's. A split or a merge inside one zone gets the same keys without a list, and that it names the right ones of those is only tested. Taking them without deadlock is the job of Stet's runtime.
+- The locks that a split or a merge asks for are those of the zones at its edges and the bins of its holes, with no others. They're listed in the one fixed order, as are the last search's. A split or a merge inside one zone gets the same keys without a list. That its `atomic` block leaves out an empty neighbor's key isn't proved. Taking them without deadlock is the job of Stet's runtime.
 - A search that has begun can end in `:no_room` only at the last search, whose list of bins includes the bin of every size that would fit.
 
 Checked on every call: a step that holds several locks touches only what it has locked, and a Client searches only a heap of the layout that it was made for.
