@@ -56,7 +56,9 @@ pub fn Call.outcome(self) -> Outcome? {
 
 // Takes the call's next step, or returns none if it has finished.
 pub fn Call.step(edit self) -> Step? uses Heap {
-  if Heap.layout(0) != @layout {
+  // Any shard knows the layout. Asking one of the step's own takes no lock that isn't reported.
+  keys = steps.locks_for(@layout, @stage)
+  if Heap.layout(keys.first() else 0) != @layout {
     panic("a Call is used only with the heap that it was made for")
   }
 
@@ -70,7 +72,7 @@ pub fn Call.step(edit self) -> Step? uses Heap {
     :done(_) => return none
   }
 
-  locks = steps.locks_for(@layout, @stage).map(key => lock_with(@layout, key))
+  locks = keys.map(key => lock_with(@layout, key))
   before = @contention
   @stage = steps.advance(@layout, @stage, edit @contention)
   Step { action, locks, was_contended: @contention != before }

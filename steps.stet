@@ -69,7 +69,8 @@ pub fn advance(layout: Layout, stage: Stage, edit contention: Contention) -> Sta
   }
 }
 
-// Returns the keys of the locks that `advance` takes at this stage, in order.
+// Returns the keys of the locks that `advance` takes at this stage, in order. No claim can speak of
+// an `atomic` block's keys, so test/locks.stet compares these with the locks that it really takes.
 pub fn locks_for(layout: Layout, stage: Stage) -> List<Size> {
   match stage {
     :search(search) => [search.bin]
