@@ -74,6 +74,10 @@ pub fn Client.free(edit self, offset: Int) fails Refusal uses Heap {
 }
 
 fn Client.finish(edit self, first: Stage) -> Outcome {
+  // A call waits for its turn once at most, and only before its first step.
+  claim before Pace.count_call { Pace.count_call never called and steps.advance never called }
+  claim never uses pace.Spinner.take_root except [Pace.count_call]
+
   @pace.count_call(@layout)
   var stage = first
   loop {

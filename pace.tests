@@ -1,4 +1,50 @@
+import ./holes { Client }
+
 test "a Client that has slept through another's nap takes none of its own" {
   var room = Room()
   expect room.nap(0) == 1 and room.nap(0) == 1 and room.nap(1) == 2
+}
+
+// These watch what a real Client asks of the heap. The claims in pace.stet tie that to its waits.
+with Heap = holes.new(64) catch _ { panic("the layout is good") }
+
+fn make_calls(edit client: Client, count: Int) {
+  for _ in 0..count { expect client.free(0) fails :not_allocated }
+}
+
+test "a Client that's alone reports every 32nd call, and never waits" {
+  var client = Client()
+  make_calls(edit client, 31)
+  expect Heap.report never called
+  make_calls(edit client, 1 + 99 * 32)
+  expect Heap.report.calls.size == 100
+  expect Heap.ask_again never called and Heap.nap never called
+}
+
+test "a Client waits one pause for another that has stopped, and is then alone" {
+  var first = Client(), second = Client()
+  make_calls(edit first, 32)
+  make_calls(edit second, 100 * 32)
+  expect Heap.ask_again.calls.size == 1 and Heap.nap never called
+}
+
+test "a Client that's always told to wait goes ahead after 500 pauses, or 50 naps" {
+  set_time_limit(120s)
+  (wait, times) = each((Wait.pause, 500), (Wait.nap, 50))
+  Heap.report.answer_next(turns.told_to(wait))
+  for _ in 0..times { Heap.ask_again.answer_next(turns.told_to(wait)) }
+  var client = Client()
+  make_calls(edit client, 31)
+  expect client.allocate(1) == 0
+  expect Heap.ask_again.calls.size == times
+  expect Heap.nap.calls.size == if wait is :nap { times } else { 0 }
+}
+
+test "a Client isn't kept waiting once its turn has come" {
+  Heap.report.answer_next(turns.told_to(:pause))
+  for wait in [Wait.nap, :pause] { Heap.ask_again.answer_next(turns.told_to(wait)) }
+  Heap.ask_again.answer_next(Ticket())
+  var client = Client()
+  make_calls(edit client, 32)
+  expect Heap.ask_again.calls.size == 3 and Heap.nap.calls.size == 1
 }

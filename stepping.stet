@@ -7,6 +7,7 @@ pub module
 
 import ./holes { Contention, Heap, Outcome }
 import ./layout { Layout }
+import ./pace
 import ./steps { Stage }
 
 pub type Request = allocate(Int) | free(Int)
@@ -56,6 +57,11 @@ pub fn Call.outcome(self) -> Outcome? {
 
 // Takes the call's next step, or returns none if it has finished.
 pub fn Call.step(edit self) -> Step? uses Heap {
+  // A step never waits for a turn, and is one of those that a Client takes.
+  claim never uses pace.Spinner.take_root
+  claim never uses Heap except [Heap.layout, steps.advance]
+  claim steps.advance.calls.size <= 1
+
   // Any shard knows the layout. Asking one of the step's own takes no lock that isn't reported.
   keys = steps.locks_for(@layout, @stage)
   if Heap.layout(keys.first() else 0) != @layout {

@@ -1,5 +1,7 @@
 // Plays Clients against a Turns, with no threads.
 
+pub fn told_to(wait: Wait) -> Ticket { Ticket { wait } }
+
 // Returns a Turns with a leader, and a Client that has just been told to wait for it.
 fn one_waiting() -> (Turns, Ticket, Ticket) {
   var turns = Turns()
