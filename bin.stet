@@ -45,6 +45,8 @@ fn Bin.best_with_others(self, size: Size, rival: Span?) -> Span? {
   Span { start, end: start + hole_size }
 }
 
+// The hole mustn't be here already. That panics if it's in the rack, or if it's among the others
+// and would go there again. Searching the others at every call would take 8% more time.
 pub inline fn Bin.add(edit self, hole: Span) {
   if not (@can_pack and @rack.add(@pack(hole.size(), hole.start))) { @add_other(hole) }
 }

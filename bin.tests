@@ -1,3 +1,6 @@
+import sim
+import tasks
+
 fn span(start: Size, end: Size) -> Span { Span { start, end } }
 
 // In the largest region, holes of 128 bytes or more take too many bits to pack.
@@ -27,4 +30,18 @@ test "holes that the rack has no room for are still given out in order" {
   for i in 0..40 { bin.add(holes[i * stride % 40]) }
   for hole in holes { expect bin.best_fit(1) == hole and bin.remove(hole) }
   expect bin.best_fit(1) is none
+}
+
+// The first eight holes fill a row of the rack, so the ninth goes with the others.
+test "a hole that's in the rack can't be listed again, and nor can one that it turns away" {
+  sim.allow_panics(1)
+  var bin = bin_from(1024)
+  holes = List.filled_by(9, i => span(2000 * i, 2000 * i + 1024))
+  for hole in holes { bin.add(hole) }
+  (again, makes_room) = each((holes[0], false), (holes[0], true), (holes[8], false))
+  if makes_room { expect bin.remove(holes[3]) }
+  expect tasks.isolated(() => {
+    var same_bin = copy bin
+    same_bin.add(again)
+  }) fails tasks.StopReport { .. }
 }

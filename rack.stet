@@ -24,11 +24,12 @@ pub fn Rack.new(bits: Size) -> Rack {
   Rack { shift: max(bits - row_bits, 0) }
 }
 
-// Returns false if there's no room for the number.
+// Returns false if there's no room for the number, and panics if it's here already.
 pub inline fn Rack.add(edit self, number: Int) -> Bool {
   if @rows.is_empty() { @make_rows() }
   at = number >> @shift
   edit row = @rows[at]
+  if slots_with(row, number) != 0 { panic("a number is in a rack only once") }
   slot = slots_with(row, vacant).trailing_zeros()
   if slot >= row_size { return false }
   row[slot] = number
