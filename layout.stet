@@ -49,6 +49,8 @@ pub fn Layout.new(capacity: Int, alignment: Int, zones: Int) -> Layout fails Bad
   Layout { capacity, alignment, zones, zone_size, zone_shift: u64(zone_size).trailing_zeros() }
 }
 
+pub spec fn Layout.is_aligned(self, bytes: Int) -> Bool { bytes % @alignment == 0 }
+
 // Returns the size of the block that a request for `size` bytes gets.
 pub fn Layout.block_size(self, size: Size) -> Size {
   require 1 <= size <= @capacity
