@@ -37,6 +37,10 @@ pub fn Packing.bits(self) -> Size { u64((@smallest - 1) >> @zero_bits).bit_width
 // Whether a hole of this size and start can be packed without loss.
 pub spec fn Packing.covers(self, size: Int, start: Int) -> Bool {
   opaque
+
+  claim if result { size >= @smallest and start >= 0 }
+  claim if size == @smallest and start == 0 { result }
+
   unit = 1 << @zero_bits
   size >= @smallest
     and (size - @smallest) % unit == 0
@@ -60,6 +64,13 @@ pub spec fn Packing.start_in(self, number: Int) -> Int {
   number % (1 << @start_bits) * (1 << @zero_bits)
 }
 
+// Whether some hole packs into this number.
+pub spec fn Packing.is_number(self, number: Int) -> Bool {
+  number >= 0
+    and @covers(@size_in(number), @start_in(number))
+    and @number_of(@size_in(number), @start_in(number)) == number
+}
+
 pub inline fn Packing.pack(self, size: Size, start: Size) -> Int {
   claim if @covers(size, start) { result == @number_of(size, start) }
 
@@ -78,6 +89,7 @@ pub inline fn Packing.unpack(self, number: Int) -> Span {
 pub proof fn keeps_the_hole(packing: Packing, size: Int, start: Int) {
   require packing.covers(size, start)
 
+  about packing.number_of(size, start)
   spec number = packing.number_of(size, start)
   claim number >= 0 and packing.size_in(number) == size and packing.start_in(number) == start
 }
@@ -90,6 +102,8 @@ pub proof fn keeps_the_order(
   other_start: Int,
 ) {
   require packing.covers(size, start) and packing.covers(other_size, other_start)
+
+  about packing.number_of(size, start), packing.number_of(other_size, other_start)
   claim (packing.number_of(size, start) <= packing.number_of(other_size, other_start))
     == (size < other_size or (size == other_size and start <= other_start))
 }
