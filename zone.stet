@@ -42,7 +42,7 @@ pub inline fn Zone.extend(self, merge: Merge) -> Merge {
 // Makes this zone's part of a split.
 pub inline fn Zone.split(edit self, split: Split) {
   used = Tag.used(split.block().size())
-  if @has(split.hole.start) { @seam_at(split.hole.start).above = used }
+  if @has(split.hole.start) { @seams.set_above(@slot_of(split.hole.start), used) }
   var last = used
   if not split.rest().is_empty() {
     last = Tag.free(split.rest().size())
@@ -51,14 +51,14 @@ pub inline fn Zone.split(edit self, split: Split) {
     }
   }
 
-  if @has(split.hole.end) { @seam_at(split.hole.end).below = last }
+  if @has(split.hole.end) { @seams.set_below(@slot_of(split.hole.end), last) }
 }
 
 // Makes this zone's part of a merge.
 pub inline fn Zone.merge(edit self, merge: Merge) {
   free = Tag.free(merge.hole.size())
-  if @has(merge.hole.start) { @seam_at(merge.hole.start).above = free }
-  if @has(merge.hole.end) { @seam_at(merge.hole.end).below = free }
+  if @has(merge.hole.start) { @seams.set_above(@slot_of(merge.hole.start), free) }
+  if @has(merge.hole.end) { @seams.set_below(@slot_of(merge.hole.end), free) }
   if not merge.below().is_empty() and @has(merge.block.start) {
     @seams.remove(@slot_of(merge.block.start))
   }
@@ -80,8 +80,8 @@ pub inline fn Zone.check_and_merge(edit self, merge: Merge) -> Bool {
   }
 
   free = Tag.free(merge.hole.size())
-  @seam_at(merge.hole.start).above = free
-  @seam_at(merge.hole.end).below = free
+  @seams.set_above(@slot_of(merge.hole.start), free)
+  @seams.set_below(@slot_of(merge.hole.end), free)
 
   // This asks how many neighbors there are, as its caller has, and not which.
   if merge.hole.size() > merge.block.size() {
@@ -97,5 +97,3 @@ inline fn Zone.has(self, address: Size) -> Bool { @first <= address < @limit }
 inline fn Zone.slot_of(self, address: Size) -> Size {
   @seams.find(address) else panic("a block has a tag at each end")
 }
-
-inline fn Zone.seam_at(self, address: Size) -> edit Seam { @seams.at(@slot_of(address)) }
