@@ -41,6 +41,19 @@ pub spec fn Bin.is_valid(self) -> Bool {
     }
 }
 
+// Whether this can be the bin with this key: it can take any hole of its sizes and answer any
+// search, and has no hole of another bin's.
+pub spec fn Bin.is_for(self, layout: Layout, key: Size) -> Bool {
+  @is_valid()
+    and @packing.suits(layout)
+    and (every size: Size {
+      if size >= layout.alignment and layout.bin_of(size) == key { @packing.smallest <= size }
+    })
+    and every hole: Span {
+      if @has(hole) { layout.bin_of(hole.size()) == key }
+    }
+}
+
 // Returns an empty bin for the holes from `smallest`, which is a power of two, up to twice that.
 pub fn Bin.new(layout: Layout, smallest: Size) -> Bin {
   claim result.is_valid() and result.packing == Packing(layout, smallest)

@@ -89,6 +89,11 @@ pub fn Layout.bin_of(self, size: Size) -> Size {
 
 // Returns the power of two at which the sizes of the bin with this key begin.
 pub fn Layout.smallest_in(self, bin: Size) -> Size {
+  claim if @zones <= bin <= @last_bin() { result.is_power_of_two() and @alignment < 2 * result }
+  claim every size: Size {
+    if size >= @alignment and @bin_of(size) == bin { result <= size }
+  }
+
   1 << (bin - @zones + u64(@alignment).bit_width() - 1)
 }
 

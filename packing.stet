@@ -13,18 +13,7 @@ internal type Packing { pub readonly smallest: Size, zero_bits: Shift, start_bit
 // Returns the packing for the holes from `smallest`, which is a power of two, up to twice that.
 pub fn Packing.new(layout: Layout, smallest: Size) -> Packing {
   claim result.smallest == smallest
-  claim every size: Size {
-    every start: Size {
-      if layout.is_aligned(size)
-          and layout.is_aligned(start)
-          and start < layout.capacity
-          and smallest <= size
-          and smallest.is_power_of_two()
-          and layout.alignment < 2 * smallest {
-        result.covers(size, start)
-      }
-    }
-  }
+  claim if smallest.is_power_of_two() and layout.alignment < 2 * smallest { result.suits(layout) }
 
   zero_bits = u64(layout.alignment).trailing_zeros()
   start_bits = u64((layout.capacity - 1) >> zero_bits).bit_width()
@@ -47,6 +36,20 @@ pub spec fn Packing.covers(self, size: Int, start: Int) -> Bool {
     and start >= 0
     and start % unit == 0
     and start / unit < 1 << @start_bits
+}
+
+// Whether it covers every hole of this layout that's large enough.
+pub spec fn Packing.suits(self, layout: Layout) -> Bool {
+  every size: Size {
+    every start: Size {
+      if size >= @smallest
+          and layout.is_aligned(size)
+          and start < layout.capacity
+          and layout.is_aligned(start) {
+        @covers(size, start)
+      }
+    }
+  }
 }
 
 pub spec fn Packing.number_of(self, size: Int, start: Int) -> Int {

@@ -9,6 +9,11 @@ pub fn Span.size(self) -> Size { @end - @start }
 
 pub fn Span.is_empty(self) -> Bool { @start == @end }
 
+// Whether a heap of this layout could have this span as a block or a hole.
+pub spec fn Span.suits(self, layout: Layout) -> Bool {
+  @start < @end <= layout.capacity and layout.is_aligned(@start) and layout.is_aligned(@end)
+}
+
 // Gives out the part of a hole that's below `cut`.
 internal data Split { hole: Span, cut: Size } where hole.start < cut <= hole.end
 
@@ -144,4 +149,10 @@ pub fn Locks.keys(self) -> [Size] {
   claim every i in 1..result.size { result[i - 1] < result[i] }
 
   @slots[..@count]
+}
+
+pub proof fn has_aligned_size(layout: Layout, span: Span) {
+  claim if span.suits(layout) {
+    layout.is_aligned(span.size()) and span.size() >= layout.alignment
+  }
 }

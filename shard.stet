@@ -7,16 +7,54 @@ pub module
 import ./bin { Bin }
 import ./layout { Layout }
 import ./pace { Room }
-import ./plans { Merge, Span, Split }
+import ./plans { Merge, Span, Split, has_aligned_size }
+import ./seams { Seam }
 import ./turns { Ticket, Turns }
-import ./zone { Zone }
+import ./zone { Zone, first_seam }
 
 type Part = zone(Zone) | bin(Bin) | turns(Turns) | room(Room)
 
 pub port type Shard { layout: Layout, part: Part }
 
+// Whether this can be the shard with this key, whatever blocks the heap has.
+internal spec fn Shard.is_for(self, layout: Layout, key: Size) -> Bool {
+  opaque
+  @layout == layout and match @part {
+    :zone(zone) => key < layout.zones and zone.is_for(layout, key)
+    :bin(bin) => layout.zones <= key <= layout.last_bin() and bin.is_for(layout, key)
+    :turns(_) | :room(_) => key > layout.last_bin()
+  }
+}
+
+internal spec fn Shard.seam_at(self, address: Size) -> Seam? {
+  opaque
+  if @part is :zone(zone) { zone.seams.get(address) } else { none }
+}
+
+internal spec fn Shard.lists(self, hole: Span) -> Bool {
+  opaque
+  @part is :bin(bin) and bin.has(hole)
+}
+
+spec fn Shard.is_bin_for(self, key: Int, hole: Span) -> Bool {
+  hole.suits(@layout) and key == @layout.bin_of(hole.size()) and @is_for(@layout, key)
+}
+
 // Returns the shards of a heap that's all one hole, in the order of their keys.
 internal fn all_free(layout: Layout) -> List<Shard> {
+  spec whole = Span { start: 0, end: layout.capacity }
+  claim result.size == layout.last_bin() + 3
+  claim every key, shard in result { shard.is_for(layout, key) }
+  claim every address: Size {
+    result[layout.zone_of(address)].seam_at(address) == first_seam(layout.capacity, address)
+  }
+
+  claim every key, shard in result {
+    every hole: Span {
+      shard.lists(hole) == (key == layout.last_bin() and hole == whole)
+    }
+  }
+
   var shards = List.filled_by(layout.last_bin() + 1, key => Shard {
     layout,
     part: if key < layout.zones {
@@ -39,9 +77,29 @@ internal simd fn Shard.best_fit(self, _key: Int, layout: Layout, size: Size) -> 
   @bin().best_fit(size)
 }
 
-internal simd fn Shard.add_hole(edit self, _key: Int, hole: Span) { @bin().add(hole) }
+internal simd fn Shard.add_hole(edit self, _key: Int, hole: Span) {
+  spec was = old self
+  spec can_add = was.is_bin_for(_key, hole) and not was.lists(hole)
+  claim if can_add { @is_for(was.layout, _key) }
+  claim every other: Span {
+    if can_add { @lists(other) == (was.lists(other) or other == hole) }
+  }
 
-internal simd fn Shard.remove_hole(edit self, _key: Int, hole: Span) -> Bool { @bin().remove(hole) }
+  proof has_aligned_size(@layout, hole)
+  @bin().add(hole)
+}
+
+internal simd fn Shard.remove_hole(edit self, _key: Int, hole: Span) -> Bool {
+  spec was = old self
+  spec can_tell = was.is_bin_for(_key, hole)
+  claim if can_tell { @is_for(was.layout, _key) and result == was.lists(hole) }
+  claim every other: Span {
+    if can_tell { @lists(other) == (was.lists(other) and other != hole) }
+  }
+
+  proof has_aligned_size(@layout, hole)
+  @bin().remove(hole)
+}
 
 internal fn Shard.list_holes(self, _key: Int) -> List<Span> { @bin().list() }
 
