@@ -151,9 +151,9 @@ fn split_across_zones(layout: Layout, split: Split) -> Bool {
   atomic Heap[..locks.keys()] {
     if not Heap.remove_hole(layout.bin_of(split.hole.size()), split.hole) { return false }
     if not rest.is_empty() { Heap.add_hole(layout.bin_of(rest.size()), rest) }
-    for key in locks.keys() {
-      if key < layout.zones { Heap.split(key, split) }
-    }
+    Heap.split(layout.zone_of(split.hole.start), split)
+    if crosses_zones(layout, split.block()) { Heap.split(layout.zone_of(split.cut), split) }
+    if crosses_zones(layout, rest) { Heap.split(layout.zone_of(rest.end), split) }
   }
 
   true
@@ -189,21 +189,20 @@ inline fn commit_merge(layout: Layout, merge: Merge) -> Bool {
 
 fn merge_across_zones(layout: Layout, merge: Merge) -> Bool {
   locks = merge.locks(layout)
-  block = merge.block
+  (below, block, above) = (merge.below(), merge.block, merge.above())
   atomic Heap[..locks.keys()] {
     var current =
       Heap.plan_merge(layout.zone_of(block.start), layout, block.start) else return false
     if crosses_zones(layout, block) { current = Heap.extend(layout.zone_of(block.end), current) }
     if current != merge { return false }
 
-    for neighbor in [merge.below(), merge.above()] {
-      if not neighbor.is_empty() { absorb(layout.bin_of(neighbor.size()), neighbor) }
-    }
-
+    if not below.is_empty() { absorb(layout.bin_of(below.size()), below) }
+    if not above.is_empty() { absorb(layout.bin_of(above.size()), above) }
     Heap.add_hole(layout.bin_of(merge.hole.size()), merge.hole)
-    for key in locks.keys() {
-      if key < layout.zones { Heap.merge(key, merge) }
-    }
+    Heap.merge(layout.zone_of(below.start), merge)
+    if crosses_zones(layout, below) { Heap.merge(layout.zone_of(below.end), merge) }
+    if crosses_zones(layout, block) { Heap.merge(layout.zone_of(block.end), merge) }
+    if crosses_zones(layout, above) { Heap.merge(layout.zone_of(above.end), merge) }
   }
 
   true
