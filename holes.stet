@@ -58,6 +58,15 @@ pub fn Client.new() -> Client uses Heap { Client { layout: Heap.layout(0) } }
 
 // Returns the offset of a new block of at least `size` bytes.
 pub fn Client.allocate(edit self, size: Int) -> Size fails Refusal uses Heap {
+  claim before Client.finish(_, first) { first == steps.start_allocation((old self).layout, size) }
+  claim if succeeds {
+    last Client.finish returned outcome and outcome == :allocated(result)
+  }
+
+  claim if fails refusal {
+    last Client.finish returned outcome and outcome == :refused(refusal)
+  }
+
   match @finish(steps.start_allocation(@layout, size)) {
     :allocated(offset) => offset
     :refused(refusal) => fail refusal
@@ -70,10 +79,31 @@ pub fn Client.allocate(edit self, size: Int) -> Size fails Refusal uses Heap {
 //
 // Careful: freeing an offset twice is refused only until another block starts there.
 pub fn Client.free(edit self, offset: Int) fails Refusal uses Heap {
+  claim before Client.finish(_, first) { first == steps.start_free((old self).layout, offset) }
+  claim if succeeds {
+    last Client.finish returned outcome and outcome is not :refused(_)
+  }
+
+  claim if fails refusal {
+    last Client.finish returned outcome and outcome == :refused(refusal)
+  }
+
   if @finish(steps.start_free(@layout, offset)) is :refused(refusal) { fail refusal }
 }
 
+spec fn is_latest(first: Stage, stage: Stage) -> Bool {
+  if steps.advance called {
+    last steps.advance returned next and next == stage
+  } else {
+    stage == first
+  }
+}
+
 fn Client.finish(edit self, first: Stage) -> Outcome {
+  // Each step goes on from the last, and the last one's outcome is the call's.
+  claim before steps.advance(layout, stage, _) { layout == old @layout and is_latest(first, stage) }
+  claim is_latest(first, :done(result))
+
   // A call waits for its turn once at most, and only before its first step.
   claim before Pace.count_call { Pace.count_call never called and steps.advance never called }
   claim never uses pace.Spinner.take_root except [Pace.count_call]

@@ -4,11 +4,191 @@
 // interleaving of any number of calls, as long as no other thread can see a step half done. That's
 // the job of the locks, which these proofs leave out.
 
-import ./holes { Contention, Heap }
+import ./holes { Contention, Heap, Outcome }
+import ./layout { Layout }
 import ./plans { Merge, Span, Split }
-import ./rules { is_hole, is_merged, is_sound, is_split, is_unchanged }
+import ./rules { are_apart, is_block, is_hole, is_merged, is_sound, is_split, is_unchanged }
+import ./stepping { Request }
 import ./steps { Stage }
 import ./whole { Whole }
+
+// Starts a call for each request on a new heap, and steps them in any order.
+fn run(layout: Layout, requests: [Request], schedule: [Size]) -> Whole {
+  claim is_sound(result)
+
+  var heap = rules.new_heap(layout), stages = List<Stage>()
+  for request in requests { stages.push(start(heap, request)) }
+  for call in schedule {
+    invariant heap.shape == layout and is_sound(heap) and stages.size == requests.size
+    invariant every at, stage in stages {
+      stage is :done(_) or is_stage_of(layout, requests[at], stage)
+    }
+
+    if stages[call] is not :done(_) { stages[call] = step(edit heap, requests[call], stages[call]) }
+  }
+
+  heap
+}
+
+fn start(heap: Whole, request: Request) -> Stage {
+  proved require is_sound(heap)
+  claim if result is :done(outcome) {
+    is_right(request, outcome, heap, heap)
+  } else {
+    is_stage_of(heap.shape, request, result)
+  }
+
+  prove every span: Span {
+    if is_block(heap, span) or is_hole(heap, span) { span.suits(heap.shape) }
+  } by {
+    rules.no_byte_is_shared(heap, span, span)
+  }
+
+  match request {
+    :allocate(size) => steps.start_allocation(heap.shape, size)
+    :free(offset) => steps.start_free(heap.shape, offset)
+  }
+}
+
+// Every step leaves the heap sound. A call's last step gives the right outcome for the heap as it
+// is then, and its others change no block.
+fn step(edit heap: Whole, request: Request, stage: Stage) -> Stage {
+  spec was = old heap
+  proved require is_sound(was) and is_stage_of(was.shape, request, stage)
+  claim heap.shape == was.shape and is_sound(heap)
+  claim if result is :done(outcome) { is_right(request, outcome, was, heap) }
+  claim if result is not :done(_) {
+    has_same_blocks(was, heap) and is_stage_of(was.shape, request, result)
+  }
+
+  next = match stage {
+    :split(split) => try_split(edit heap, split)
+    :merge(merge) => try_merge(edit heap, merge)
+    :search_all(size) => search_all(edit heap, size)
+    else => look(edit heap, request, stage)
+  }
+
+  prove every span: Span {
+    if is_block(was, span) or is_hole(was, span) { span.suits(was.shape) }
+  } by {
+    rules.no_byte_is_shared(was, span, span)
+  }
+
+  proof if stage is :split(split) and next is :done(_) {
+    rules.split_is_sound(was, heap, split)
+    rules.no_byte_is_shared(heap, split.block(), split.block())
+    prove every block: Span {
+      if is_block(was, block) { are_apart(block, split.hole) }
+    } by {
+      rules.no_byte_is_shared(was, block, split.hole)
+    }
+
+    prove is_given(split.block(), was, heap)
+  } else {
+    if stage is :merge(merge) and next is :done(_) {
+      rules.merge_is_sound(was, heap, merge)
+    } else {
+      rules.unchanged_is_sound(was, heap)
+    }
+  }
+
+  proof if request is :allocate(size) and stage is :search_all(rounded) {
+    prove every hole: Span {
+      if is_hole(was, hole) and hole.size() < rounded { hole.size() < size }
+    } by {
+      plans.has_aligned_size(was.shape, hole)
+      rounding_skips_no_size(was.shape, size, rounded, hole.size())
+    }
+  }
+
+  next
+}
+
+// What a call's outcome has to say about the heap before its last step, and after it.
+spec fn is_right(request: Request, outcome: Outcome, was: Whole, now: Whole) -> Bool {
+  match (request, outcome) {
+    (:allocate(size), :allocated(offset)) => any block: Span {
+      block.start == offset
+        and is_block_for(was.shape, size, block.size())
+        and is_given(block, was, now)
+    }
+    (:allocate(size), :refused(:no_room)) => has_same_blocks(was, now) and every hole: Span {
+      if is_hole(was, hole) { hole.size() < size }
+    }
+    (:allocate(size), :refused(:bad_size)) => has_same_blocks(was, now) and size < 1
+    (:free(offset), :freed) => any block: Span {
+      block.start == offset and is_taken_back(block, was, now)
+    }
+    (:free(offset), :refused(:not_allocated)) => has_same_blocks(was, now) and every block: Span {
+      if is_block(was, block) { block.start != offset }
+    }
+    else => false
+  }
+}
+
+// The new block is in the region, has no byte of one that's in use, and is the only change.
+spec fn is_given(block: Span, was: Whole, now: Whole) -> Bool {
+  block.suits(was.shape)
+    and (every other: Span {
+      if is_block(was, other) { are_apart(other, block) }
+    })
+    and every other: Span {
+      is_block(now, other) == (is_block(was, other) or other == block)
+    }
+}
+
+spec fn is_taken_back(block: Span, was: Whole, now: Whole) -> Bool {
+  is_block(was, block) and every other: Span {
+    is_block(now, other) == (is_block(was, other) and other != block)
+  }
+}
+
+spec fn has_same_blocks(was: Whole, now: Whole) -> Bool {
+  every span: Span { is_block(now, span) == is_block(was, span) }
+}
+
+// Whether `size` is the request, rounded up to the alignment.
+spec fn is_block_for(layout: Layout, request: Int, size: Int) -> Bool {
+  1 <= request <= size < request + layout.alignment
+    and layout.is_aligned(size)
+    and size <= layout.capacity
+}
+
+// All that a step relies on from the call's earlier steps. It says nothing of the heap's blocks, so
+// no other call can make it false.
+spec fn is_stage_of(layout: Layout, request: Request, stage: Stage) -> Bool {
+  match (request, stage) {
+    (:allocate(size), :search(search)) =>
+      is_block_for(layout, size, search.size) and layout.zones <= search.bin <= layout.last_bin()
+    (:allocate(size), :search_all(rounded)) => is_block_for(layout, size, rounded)
+    (:allocate(size), :split(split)) =>
+      is_block_for(layout, size, split.block().size()) and split.hole.suits(layout)
+    (:free(offset), :read_start(start)) => start == offset
+    (:free(offset), :read_end(merge) | :merge(merge)) => merge.block.start == offset
+    else => false
+  }
+}
+
+// The steps that hold one lock, and only make a plan.
+fn look(edit heap: Whole, request: Request, stage: Stage) -> Stage {
+  spec was = old heap
+  proved require is_sound(was) and is_stage_of(was.shape, request, stage)
+  proved require stage is :search(_) | :read_start(_) | :read_end(_)
+  claim is_unchanged(was, heap)
+  claim if result is :done(outcome) {
+    is_right(request, outcome, was, heap)
+  } else {
+    is_stage_of(was.shape, request, result)
+  }
+
+  prove every hole: Span {
+    if is_hole(was, hole) { hole.suits(was.shape) }
+  } by {
+    rules.no_byte_is_shared(was, hole, hole)
+  }
+
+  advance(edit heap, stage)
+}
 
 fn try_split(edit heap: Whole, split: Split) -> Stage {
   spec was = old heap
@@ -16,7 +196,9 @@ fn try_split(edit heap: Whole, split: Split) -> Stage {
   claim if is_hole(was, split.hole) { result == :done(:allocated(split.hole.start)) }
   claim if is_hole(was, split.hole) { is_split(was, heap, split) }
   claim if not is_hole(was, split.hole) {
-    result is :search(search) and search.size == split.block().size()
+    result is :search(search)
+      and search.size == split.block().size()
+      and search.bin == was.shape.bin_of(search.size)
   }
 
   claim if not is_hole(was, split.hole) { is_unchanged(was, heap) }
@@ -64,4 +246,9 @@ inline fn advance(edit heap: Whole, stage: Stage) -> Stage {
   layout = heap.shape
   var contention = Contention {}
   with Heap = edit heap { steps.advance(layout, stage, edit contention) }
+}
+
+proof fn rounding_skips_no_size(layout: Layout, request: Int, rounded: Int, size: Int) {
+  require is_block_for(layout, request, rounded)
+  claim if 0 <= size < rounded and layout.is_aligned(size) { size < request }
 }

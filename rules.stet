@@ -22,10 +22,6 @@ pub spec fn is_hole(heap: Whole, span: Span) -> Bool {
 
 pub spec fn are_apart(a: Span, b: Span) -> Bool { a.end <= b.start or b.end <= a.start }
 
-pub spec fn is_inside(inner: Span, outer: Span) -> Bool {
-  outer.start <= inner.start and inner.end <= outer.end
-}
-
 pub spec fn is_sound(heap: Whole) -> Bool {
   heap.is_built()
     and is_tiled(heap)
@@ -129,6 +125,28 @@ pub proof fn no_holes_touch(heap: Whole, lower: Span, upper: Span) {
   claim lower.end != upper.start
 
   prove is_joined(heap, lower.start) and is_joined(heap, upper.start)
+}
+
+// Rule 4 speaks of holes. This is why no run of unused bytes is larger than the largest of them.
+pub proof fn unused_bytes_are_one_hole(heap: Whole, run: Span) {
+  require is_sound(heap), run.start < run.end <= heap.shape.capacity
+  require every block: Span {
+    if is_block(heap, block) { are_apart(block, run) }
+  }
+
+  claim any hole: Span {
+    is_hole(heap, hole) and hole.start <= run.start and run.end <= hole.end
+  }
+
+  no_byte_is_lost(heap, run.start)
+  prove every hole: Span {
+    if is_hole(heap, hole) and hole.start <= run.start < hole.end { run.end <= hole.end }
+  } by {
+    prove is_joined(heap, hole.start) and is_joined(heap, hole.end)
+    if heap.seam_at(hole.end) is some(seam) and hole.end < run.end {
+      prove is_block(heap, Span { start: hole.end, end: hole.end + seam.above.size() })
+    }
+  }
 }
 
 // Whether `now` is `was` with just this split made, in every zone and bin.
