@@ -145,9 +145,17 @@ inline fn commit_split(layout: Layout, split: Split) -> Bool {
   true
 }
 
+// allow(slow-guard): each call's key is looked for in a list of at most seven.
 fn split_across_zones(layout: Layout, split: Split) -> Bool {
   locks = split.locks(layout)
   rest = split.rest()
+
+  // These are for the proof in locked.stet, that each call below is to a shard that's locked.
+  prove [split.hole.start, split.cut, split.hole.end].all(
+    edge => locks.keys().has(layout.zone_of(edge))
+  )
+  prove locks.keys().has(layout.bin_of(split.hole.size()))
+  prove rest.is_empty() or locks.keys().has(layout.bin_of(rest.size()))
   atomic Heap[..locks.keys()] {
     if not Heap.remove_hole(layout.bin_of(split.hole.size()), split.hole) { return false }
     if not rest.is_empty() { Heap.add_hole(layout.bin_of(rest.size()), rest) }
@@ -187,9 +195,18 @@ inline fn commit_merge(layout: Layout, merge: Merge) -> Bool {
   true
 }
 
+// allow(slow-guard): each call's key is looked for in a list of at most seven.
 fn merge_across_zones(layout: Layout, merge: Merge) -> Bool {
   locks = merge.locks(layout)
   (below, block, above) = (merge.below(), merge.block, merge.above())
+
+  // These are for the proof in locked.stet too.
+  prove [below.start, block.start, block.end, above.end].all(
+    edge => locks.keys().has(layout.zone_of(edge))
+  )
+  prove [below, above, merge.hole].all(
+    hole => hole.is_empty() or locks.keys().has(layout.bin_of(hole.size()))
+  )
   atomic Heap[..locks.keys()] {
     var current =
       Heap.plan_merge(layout.zone_of(block.start), layout, block.start) else return false
@@ -208,6 +225,9 @@ fn merge_across_zones(layout: Layout, merge: Merge) -> Bool {
   true
 }
 
+// allow(slow-guard): each call's key is looked for in a list of at most seven.
 inline fn absorb(bin: Size, neighbor: Span) {
-  if not Heap.remove_hole(bin, neighbor) { panic("a block that's tagged as free is in its bin") }
+  if not Heap.remove_hole(bin, neighbor) { hole_is_missing() }
 }
+
+fn hole_is_missing() -> never { panic("a block that's tagged as free is in its bin") }
