@@ -70,6 +70,14 @@ pub inline fn Pace.count_call(edit self, layout: Layout) {
   if @calls_left == 0 { @end_batch(layout) }
 }
 
+spec fn is_last_answer(ticket: Ticket) -> Bool {
+  if Heap.ask_again called {
+    last Heap.ask_again returned answer and answer == ticket
+  } else {
+    last Heap.report returned answer and answer == ticket
+  }
+}
+
 spec fn is_told_to(wait: Wait) -> Bool {
   if Heap.ask_again called {
     last Heap.ask_again returned answer and answer.wait == wait
@@ -85,6 +93,7 @@ fn Pace.end_batch(edit self, layout: Layout) {
   claim never uses Spinner.take_root except [Spinner.pause, Heap.nap]
   claim before Spinner.pause { is_told_to(:pause) }
   claim before Heap.nap(_, _) { is_told_to(:nap) }
+  claim is_last_answer(@ticket)
 
   // Whatever it's told, it waits for about 500 pauses at most, of which a nap counts for ten.
   claim Spinner.pause.calls.size + 10 * Heap.nap.calls.size < 510

@@ -68,6 +68,9 @@ pub fn Turns.report(edit self, last: Ticket) -> Ticket {
   // A Client that has the heap to itself never waits.
   claim if last.report == old @reports { result.wait is none }
 
+  // So it's still alone at its next report, unless another Client reports or takes over first.
+  claim result.report == @reports
+
   is_leader = last.report == @leader or last.report == @reports
   @reports += 1
   if is_leader {
@@ -88,6 +91,9 @@ pub fn Turns.report(edit self, last: Ticket) -> Ticket {
 
 // Tells a Client that has waited whether it has to wait again.
 pub fn Turns.ask_again(edit self, last: Ticket) -> Ticket {
+  // Waiting doesn't make a Client seem to have company.
+  claim if last.report == old @reports { result.report == @reports }
+
   waited = last.wait else return last
   ticket = Ticket { ..last, led: @led, term: @term, slow_pauses: 0 }
   if @reports < @truce_end { return Ticket { ..ticket, wait: none } }
