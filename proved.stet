@@ -19,6 +19,7 @@ fn run(layout: Layout, requests: [Request], schedule: [Size]) -> Whole {
   var heap = rules.new_heap(layout), stages = List<Stage>()
   for request in requests { stages.push(start(heap, request)) }
   for call in schedule {
+    // This is all that one call's step has to keep true for the others.
     invariant heap.shape == layout and is_sound(heap) and stages.size == requests.size
     invariant every at, stage in stages {
       stage is :done(_) or is_stage_of(layout, requests[at], stage)
@@ -40,8 +41,6 @@ fn start(heap: Whole, request: Request) -> Stage {
 
   prove every span: Span {
     if is_block(heap, span) or is_hole(heap, span) { span.suits(heap.shape) }
-  } by {
-    rules.no_byte_is_shared(heap, span, span)
   }
 
   match request {
@@ -183,8 +182,6 @@ fn look(edit heap: Whole, request: Request, stage: Stage) -> Stage {
 
   prove every hole: Span {
     if is_hole(was, hole) { hole.suits(was.shape) }
-  } by {
-    rules.no_byte_is_shared(was, hole, hole)
   }
 
   advance(edit heap, stage)
@@ -220,9 +217,7 @@ fn try_merge(edit heap: Whole, merge: Merge) -> Stage {
   spec is_in_zone = was.shape.zone_of(merge.hole.start) == was.shape.zone_of(merge.hole.end)
   prove if is_in_zone and was.agrees_with(merge) { is_merged(was, heap, merge) }
   prove if not was.agrees_with(merge) { is_unchanged(was, heap) }
-  prove if not is_in_zone and was.agrees_with(merge) { heap.is_built() } by {
-    cases merge.below().is_empty(), merge.above().is_empty()
-  }
+  prove if not is_in_zone and was.agrees_with(merge) { heap.is_built() }
 
   next
 }

@@ -78,7 +78,6 @@ pub inline fn Rack.remove(edit self, number: Int) -> Bool {
   slot = found.trailing_zeros()
   if slot >= row_size { return false }
   is_last = (slots_with(row, vacant) | found) == 0xff
-  proof flips_one_bit(@occupied, at, is_last)
   @occupied ^= u64(Int(is_last)) << at
   row[slot] = vacant
   prove is_last == is_vacant(row)
@@ -117,7 +116,6 @@ pub inline fn Rack.first_from(self, floor: Int) -> Int? {
   } by {
     shifts_keep_order(floor, number, @shift)
     if number >> @shift > next {
-      prove has_bit(@occupied, next)
       prove every i in 0..row_size { far[i] == vacant or floor <= far[i] <= number } by {
         shifts_keep_order(far[i], floor, @shift)
         shifts_keep_order(number, far[i], @shift)
@@ -154,13 +152,6 @@ inline fn at_least(number: Int, floor: Int) -> Int {
 proof fn shifts_keep_order(lower: Int, higher: Int, shift: Int) {
   require 0 <= shift < 64
   claim if lower <= higher { lower >> shift <= higher >> shift }
-}
-
-proof fn flips_one_bit(word: u64, at: Int, flips: Bool) {
-  require 0 <= at < 64
-  claim every k in 0..64 {
-    has_bit(word ^ (u64(Int(flips)) <<% at), k) == (has_bit(word, k) != (flips and k == at))
-  }
 }
 
 proof fn finds_next_bit(word: u64, at: Int) {

@@ -71,9 +71,6 @@ pub proof fn no_byte_is_shared(heap: Whole, a: Span, b: Span) {
   claim a.suits(heap.shape)
   claim a == b or are_apart(a, b)
   claim not (is_block(heap, a) and is_hole(heap, a))
-
-  prove is_joined(heap, a.start)
-  prove is_joined(heap, a.end)
 }
 
 // Rule 2. Every byte is in a block or a hole.
@@ -93,11 +90,8 @@ proof fn is_covered_from(heap: Whole, start: Size, byte: Size) {
     (is_block(heap, span) or is_hole(heap, span)) and span.start <= byte < span.end
   }
 
-  prove is_joined(heap, start)
-
   if heap.seam_at(start) is some(seam) {
     span = Span { start, end: start + seam.above.size() }
-    prove is_block(heap, span) or is_hole(heap, span)
     if span.end <= byte { is_covered_from(heap, span.end, byte) }
   }
 }
@@ -107,12 +101,9 @@ pub proof fn all_comes_back(heap: Whole) {
   require is_sound(heap), every span: Span { not is_block(heap, span) }
   claim is_hole(heap, Span { start: 0, end: heap.shape.capacity })
 
-  prove is_joined(heap, 0)
-
   if heap.seam_at(0) is some(first) {
     end = first.above.size()
     prove not is_block(heap, Span { start: 0, end })
-    prove is_joined(heap, end)
     if heap.seam_at(end) is some(second) {
       prove not is_block(heap, Span { start: end, end: end + second.above.size() })
     }
@@ -123,8 +114,6 @@ pub proof fn all_comes_back(heap: Whole) {
 pub proof fn no_holes_touch(heap: Whole, lower: Span, upper: Span) {
   require is_sound(heap), is_hole(heap, lower), is_hole(heap, upper)
   claim lower.end != upper.start
-
-  prove is_joined(heap, lower.start) and is_joined(heap, upper.start)
 }
 
 // Rule 4 speaks of holes. This is why no run of unused bytes is larger than the largest of them.
@@ -142,7 +131,6 @@ pub proof fn unused_bytes_are_one_hole(heap: Whole, run: Span) {
   prove every hole: Span {
     if is_hole(heap, hole) and hole.start <= run.start < hole.end { run.end <= hole.end }
   } by {
-    prove is_joined(heap, hole.start) and is_joined(heap, hole.end)
     if heap.seam_at(hole.end) is some(seam) and hole.end < run.end {
       prove is_block(heap, Span { start: hole.end, end: hole.end + seam.above.size() })
     }
@@ -187,10 +175,7 @@ pub proof fn split_is_sound(was: Whole, now: Whole, split: Split) {
     if now.seam_at(address) is not none { is_joined(now, address) }
   } by {
     prove address == split.cut or is_joined(was, address)
-    cases address == split.hole.start, address == split.cut, address == split.hole.end
   }
-
-  prove is_tiled(now)
 }
 
 // Whether `now` is `was` with just this merge made, in every zone and bin.
@@ -222,14 +207,7 @@ pub proof fn neighbors_can_be_absorbed(heap: Whole, merge: Merge) {
       and merge.block.suits(heap.shape)
   }
 
-  if agrees_below(merge, heap.seam_at(merge.block.start)) {
-    prove is_joined(heap, merge.block.start)
-  }
-
-  if heap.agrees_with(merge) {
-    prove is_joined(heap, merge.block.end)
-    prove is_joined(heap, merge.hole.start) and is_joined(heap, merge.hole.end)
-  }
+  if heap.agrees_with(merge) { prove is_joined(heap, merge.block.end) }
 }
 
 pub proof fn merge_is_sound(was: Whole, now: Whole, merge: Merge) {
@@ -250,7 +228,6 @@ pub proof fn merge_is_sound(was: Whole, now: Whole, merge: Merge) {
     if now.seam_at(address) is not none { is_joined(now, address) }
   } by {
     prove is_joined(was, address)
-    cases address == merge.hole.start, address == merge.hole.end
   }
 
   prove is_tiled(now)
@@ -264,12 +241,6 @@ pub spec fn is_unchanged(was: Whole, now: Whole) -> Bool {
 pub proof fn unchanged_is_sound(was: Whole, now: Whole) {
   require is_sound(was), is_unchanged(was, now)
   claim is_sound(now)
-
-  prove every address: Size {
-    if now.seam_at(address) is not none { is_joined(now, address) }
-  } by {
-    prove is_joined(was, address)
-  }
 }
 
 pub fn new_heap(layout: Layout) -> Whole {

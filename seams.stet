@@ -169,9 +169,6 @@ pub inline fn Seams.remove(edit self, slot: Size) {
   proof clears_one_byte(@groups[at].marks, slot & 7)
   @groups[at].marks &= ~(u64(0xff) << (8 * (slot & 7)))
   @count -= 1
-  prove every other in 0..@slots.size {
-    mark_at(@groups, other) == if other == slot { 0 } else { mark_at(was.groups, other) }
-  }
 
   proof one_slot_differs(was.groups, was.slots, @groups, @slots, slot)
 }
@@ -200,8 +197,6 @@ pub fn Seams.list(self) -> List<Seam> {
       }
     }
 
-    invariant if @is_valid() { has_no_repeats(found) }
-
     prove ((@groups[slot >> 3].marks >> (8 * (slot & 7))) & 0x80 != 0)
       == (mark_at(@groups, slot) >= 0x80)
     if (@groups[slot >> 3].marks >> (8 * (slot & 7))) & 0x80 != 0 { found.push(seam) }
@@ -226,7 +221,6 @@ fn Seams.search(self, address: Size) -> Size? {
 
     var matches = matches_in(@groups[at].marks, hash)
     while matches != 0 {
-      invariant are_in_use(@groups[at].marks, matches)
       invariant if @slot_of(address) is some(slot) and slot >> 3 == at {
         has_bit(matches, 8 * (slot & 7) + 7)
       }

@@ -7,7 +7,7 @@ pub module
 import ./bin { Bin }
 import ./layout { Layout }
 import ./pace { Room }
-import ./plans { Merge, Span, Split, has_aligned_size }
+import ./plans { Merge, Span, Split }
 import ./seams { Seam }
 import ./turns { Ticket, Turns }
 import ./zone { Zone, first_seam }
@@ -85,7 +85,6 @@ internal simd fn Shard.add_hole(edit self, _key: Int, hole: Span) {
     if can_add { @lists(other) == (was.lists(other) or other == hole) }
   }
 
-  proof has_aligned_size(@layout, hole)
   @bin().add(hole)
 }
 
@@ -97,7 +96,6 @@ internal simd fn Shard.remove_hole(edit self, _key: Int, hole: Span) -> Bool {
     if can_tell { @lists(other) == (was.lists(other) and other != hole) }
   }
 
-  proof has_aligned_size(@layout, hole)
   @bin().remove(hole)
 }
 
