@@ -14,6 +14,17 @@ pub type BadLayout = layout.BadLayout
 // `with holes.Heap = holes.new(n) { … }`.
 pub locked port Heap = Shard
 
+// Only the steps that proved.stet covers change a zone or a bin. The rest read, or take turns.
+claim never uses Heap except [
+  steps.advance,
+  Heap.layout,
+  Heap.copy_zone,
+  Heap.confirm_layout,
+  Heap.report,
+  Heap.ask_again,
+  Heap.nap,
+]
+
 // Returns an empty heap for a region of `capacity` bytes, which has to be a multiple of
 // `alignment`. So will every block's offset and size be. The addresses are divided among `zones`
 // locks, which can be from 1 to 64.
