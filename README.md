@@ -76,14 +76,30 @@ bench/main.stet keeps replacing some 2,000 buffers of 64 KiB to 8 MiB in a regio
 A program with one thread is faster because Stet then skips its locks. With more, over half of the running thread's time goes to taking and releasing them. Waiting for turns keeps about one more core busy. The benchmark also has threads with work between their calls, a tiny heap and a million small blocks.
 
 ## What's proved, and what's tested
-Proved:
-- A planned split divides its hole into a block of the size that was asked for and a rest, which share no byte and lose none. Rounding a size up adds less than the alignment.
-- The locks that a split or a merge asks for are those of the zones at its edges and the bins of its holes, with no others. They're listed in the one fixed order, as are the last search's. A split or a merge inside one zone gets the same keys without a list. That its `atomic` block leaves out an empty neighbor's key isn't proved. Taking them without deadlock is the job of Stet's runtime.
-- A search that has begun can end in `:no_room` only at the last search, whose list of bins includes the bin of every size that would fit.
+**Proved about the whole heap,** for every layout, any number of calls and any order of their steps (proved.stet and rules.stet):
+- No byte is given out twice. A new block is the request rounded up to the alignment, lies in the region, and shares no byte with a block that's in use. A block stays in use until a free of its offset succeeds.
+- No byte is lost. Each is in a block or a hole, and when no block is in use the region is one hole.
+- No two holes touch, after any step.
+- A request is refused with `:no_room` only if no hole fits it at the call's last step, and any run of unused bytes is inside one hole. `:bad_size` and `:not_allocated` are just as true, and a refusal changes no block.
+- The bins list every hole once, and nothing else.
 
-Checked on every call: a step that holds several locks touches only what it has locked, and a Client searches only a heap of the layout that it was made for.
+Those proofs follow the code that threads run, down through the zones, the table of seams, the bins, the rack and the packing of a hole into a number. They stop in these places:
+- They take each step to be indivisible. They run on the real shards without their locks, through whole.stet, which stands in for Stet's list of providers. That a step holds its locks throughout is only tested.
+- They cover the steps that return. That no step panics or loops forever, and that calls finish, is only tested.
+- They take the claims of Stet's own libraries as given, such as those of the bins' tree.
 
-Only tested: that no byte is given to two threads or lost, that no two free blocks touch, that a refusal means that no hole fit, that a replay gives the run that it should, and that turns are shared fairly.
-- Every interleaving of any two calls on any heap of five bytes, and of any three on three bytes, is compared with a plain heap after each step, as are generated longer runs.
+**Proved about locks:**
+- The locks that a split or a merge plans are those of the zones at its edges and the bins of its holes, with no others. They're listed in the one fixed order, as are the last search's. That these are the locks that it really takes, and no more, is only tested, since no claim can speak of an `atomic` block's keys.
+- A split or a merge touches only shards that it has locked (locked.stet). Taking locks without deadlock is the job of Stet's runtime.
+
+**Proved about waiting for a turn:**
+- A Client waits only before the first step of every 32nd call, and only as turns.stet has just told it to. It isn't told to if no other Client has finished a batch or taken over since its own last batch. A stepping Call never waits.
+- Whatever it's told, a call waits for fewer than 510 pauses, where a nap counts as ten, and a pause is 12,000 square roots. That isn't a limit in seconds, and it leaves out the time that a nap spends asleep behind other Clients' naps.
+
+**Checked as it runs:** the last search and `blocks` touch only what they've locked, and a Client searches only a heap of the layout that it was made for. Listing a hole twice panics too, unless its first entry is in the tree and the second would go in the rack, which only the proof rules out.
+
+**Only tested,** besides the above: that a call that runs alone gets the best hole of all (it's proved for each bin), the list from `blocks`, the contention counts, that a replay gives the run that it should, and that turns are shared fairly.
+- Every interleaving of any two calls on any heap of five bytes, and of any three on three bytes, is compared with a plain heap after each step, as are generated longer runs. A split or a merge has to change just the zones and bins whose locks it reports.
+- In test/locks.stet, a real thread holds locks while another tries each kind of step. The step has to wait for each lock that stepping reports, and for no other. A Client's call has to need no others either.
 - Regions of up to 2^56 bytes, and the benchmark's, give the same offsets as a plain list of blocks.
 - Clients race on simulated cores, and on eight real threads in test/stress.stet.
