@@ -102,6 +102,19 @@ test "a Client from another heap is stopped however many calls it has made" {
   }
 }
 
+test "a Client from a smaller heap is stopped, and doesn't refuse what's beyond its own heap" {
+  sim.allow_panics(1)
+  stranger = with Heap = new(64) { Client() }
+  with Heap = new(1024) {
+    for _ in 0..2 { _ = Client().allocate(100) }
+    frees = each(false, true)
+    expect tasks.isolated(() => {
+      var client = copy stranger
+      if frees { try_free(edit client, 100) } else { try_allocate(edit client, 100) }
+    }) fails tasks.StopReport { .. }
+  }
+}
+
 type Small = Int where 1 <= it <= 12
 type Action = allocate(Small) | free_a_block(u8) | free_anywhere(Small)
 
