@@ -96,7 +96,7 @@ Those proofs follow the code that threads run, down through the zones, the table
 - A Client waits only before the first step of every 32nd call, and only as turns.stet has just told it to. It isn't told to if no other Client has finished a batch or taken over since its own last batch. A stepping Call never waits.
 - Whatever it's told, a call waits for fewer than 510 pauses, where a nap counts as ten, and a pause is 12,000 square roots. That isn't a limit in seconds, and it leaves out the time that a nap spends asleep behind other Clients' naps.
 
-**Checked as it runs:** the last search and `blocks` touch only what they've locked, and a Client searches only a heap of the layout that it was made for. Listing a hole twice panics too, unless its first entry is in the tree and the second would go in the rack, which only the proof rules out.
+**Checked as it runs:** the last search and `blocks` touch only what they've locked, and a Client or a Call is used only with a heap of the layout that it was made for. Listing a hole twice panics too, unless its first entry is in the tree and the second would go in the rack, which only the proof rules out.
 
 **Only tested,** besides the above: that a call that runs alone gets the best hole of all (it's proved for each bin), the list from `blocks`, the contention counts, that a replay gives the run that it should, and that turns are shared fairly.
 - Every interleaving of any two calls on any heap of five bytes, and of any three on three bytes, is compared with a plain heap after each step, as are generated longer runs. A split or a merge has to change just the zones and bins whose locks it reports.

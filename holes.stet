@@ -119,6 +119,10 @@ fn Client.finish(edit self, first: Stage) -> Outcome {
   claim before Pace.count_call { Pace.count_call never called and steps.advance never called }
   claim never uses pace.Spinner.take_root except [Pace.count_call]
 
+  // A call's first step checks that this is the right heap, but one that's refused on sight has
+  // none. Asking the shard for turns holds up no split or merge.
+  if first is :done(_) { Heap.confirm_layout(@layout.turns_key(), @layout) }
+
   @pace.count_call(@layout)
   var stage = first
   loop {
