@@ -48,3 +48,22 @@ test "a Client isn't kept waiting once its turn has come" {
   make_calls(edit client, 32)
   expect Heap.ask_again.calls.size == 3 and Heap.nap.calls.size == 1
 }
+
+// Has the leader make its calls while another Client pauses once, and returns what that one is then
+// told.
+fn after_one_pause(lead: fn(edit Client)) -> Wait? {
+  key = Heap.layout(0).turns_key()
+  var leader = Client()
+  make_calls(edit leader, 32)
+  waiter = Heap.report(key, Ticket())
+  expect waiter.wait == :pause
+  lead(edit leader)
+  Heap.ask_again(key, waiter).wait
+}
+
+test "a free isn't held back by a Client that keeps asking for the room that it would make" {
+  expect after_one_pause((edit leader) => {
+    _ = leader.allocate(64)
+    for _ in 0..20 * 32 { expect leader.allocate(1) fails :no_room }
+  }) is none
+}
