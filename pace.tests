@@ -67,3 +67,43 @@ test "a free isn't held back by a Client that keeps asking for the room that it 
     for _ in 0..20 * 32 { expect leader.allocate(1) fails :no_room }
   }) is none
 }
+
+type Failure = no_room | too_large | bad_size | not_allocated
+type Held = Int where 0 <= it <= 3
+type Tries = Int where 0 <= it <= 1000
+
+// Takes some blocks, is refused, and gives the blocks back.
+fn try_in_vain(edit client: Client, held: Int, failure: Failure) {
+  offsets = List.filled_by(held, _ => client.allocate(1))
+  match failure {
+    :no_room => expect client.allocate(64) fails :no_room
+    :too_large => expect client.allocate(65) fails :no_room
+    :bad_size => expect client.allocate(0) fails :bad_size
+    :not_allocated => expect client.free(63) fails :not_allocated
+  }
+
+  for offset in offsets { client.free(offset) }
+}
+
+test "nobody waits a second pause for a Client that keeps trying in vain" (
+  held: Held,
+  failure: Failure,
+  tries: Tries,
+) {
+  expect after_one_pause((edit leader) => {
+    _ = Client().allocate(1)
+    for _ in 0..tries { try_in_vain(edit leader, held, failure) }
+  }) is none
+}
+
+type Gap = Int where 8 <= it <= 50
+
+test "a fast Client that's refused now and then keeps its turn" (pairs: Gap, failure: Failure) {
+  expect after_one_pause((edit leader) => {
+    _ = Client().allocate(1)
+    for _ in 0..30 {
+      for _ in 0..pairs { leader.free(leader.allocate(1)) }
+      try_in_vain(edit leader, 0, failure)
+    }
+  }) == :pause
+}
