@@ -21,6 +21,7 @@
 - A block is its request rounded up to the alignment, which needn't be a power of two. There's no smallest hole above that.
 - A request never waits for room. A block counts as free from the moment of its merge, so a free that hasn't got that far doesn't save a request.
 - While one Client makes a call about every 0.4 µs or faster, the others that are calling often wait for their turns. A Client only waits before every 32nd call, holding no zone or bin. It waits about 0.6 ms at first, up to about 20 ms once it has had long turns itself, and about 50 ms at most on the machine that was timed. Finding out that no Client is that fast can cost a wait of about 0.6 ms now and then. A Client that's alone never waits, and nor does a stepping Call. But a Client can't tell that the others have stopped, so one that has just been left alone can wait about 0.1 ms, once, to find out. A Client learns all this over many calls, so one that's made for each call gains nothing from it.
+- A Client isn't fast, for taking turns, while more than 3 of each 32 of its calls are refused. So others don't go on waiting for one that keeps asking for room. It still waits for others that are fast.
 - A call repeats work only because another has succeeded, so some call always finishes. There's no limit on how often one call can lose.
 - Code can reach one heap at a time, which is that of the nearest `with`. A Client or a Call that's used with a heap of another layout panics.
 - A replay fails if its schedule names a call that has finished or doesn't exist. The calls that had finished by then stay done.

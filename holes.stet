@@ -126,7 +126,11 @@ fn Client.finish(edit self, first: Stage) -> Outcome {
   @pace.count_call(@layout)
   var stage = first
   loop {
-    if stage is :done(outcome) { return outcome }
+    if stage is :done(outcome) {
+      if outcome is :refused(_) { @pace.count_refusal() }
+      return outcome
+    }
+
     stage = steps.advance(@layout, stage, edit @contention)
   }
 }

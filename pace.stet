@@ -70,6 +70,8 @@ pub inline fn Pace.count_call(edit self, layout: Layout) {
   if @calls_left == 0 { @end_batch(layout) }
 }
 
+pub inline fn Pace.count_refusal(edit self) { @ticket.count_refusal() }
+
 spec fn is_last_answer(ticket: Ticket) -> Bool {
   if Heap.ask_again called {
     last Heap.ask_again returned answer and answer == ticket

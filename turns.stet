@@ -3,7 +3,7 @@
 // Such threads spend nearly all of their time fetching locks and tags from each other's caches, so
 // together they get several times less done than one would alone. So one Client leads, and the
 // others pause between two calls until their turns come. They stop pausing if the leader turns out
-// to have other work to do.
+// to have other work to do, or keeps being refused.
 //
 // This only ever delays a Client that holds no lock, and no rule of the heap depends on it. There's
 // no clock, so time is counted in batches of calls, and in the pauses of pace.stet.
@@ -25,6 +25,11 @@ const harmless_ratio = 32
 const batches_per_pause = 6
 const max_slow_pauses = 6
 
+// A batch with more refusals than this isn't progress. Otherwise a leader that kept asking for room
+// would seem fast, and hold back the very frees that it needs. The limit is low because each of its
+// tries may also take a few blocks and give them back.
+const max_refusals = 3
+
 // What a Client does before it asks again. It naps while the leader is fast and its own turn is far
 // off.
 internal table Wait | pauses: Int {
@@ -36,8 +41,8 @@ internal table Wait | pauses: Int {
 // the last until a leader is fast again.
 const longest_truce = 16_384
 
-// `reports` counts all batches, and `led` those of leaders. `leader` is the number of the leader's
-// latest report, and `term` counts the times that a waiter has taken over.
+// `reports` counts all batches, and `led` those in which a leader made progress. `leader` is the
+// number of the leader's latest report, and `term` counts the times that a waiter has taken over.
 internal type Turns {
   reports: Int = 0,
   led: Int = 0,
@@ -48,7 +53,8 @@ internal type Turns {
   next_truce: Int = 0,
 }
 
-// What a Client was last told. If it has to wait, its turn comes when `led` reaches `due`.
+// What a Client was last told, and how many of its calls have been refused since. If it has to
+// wait, its turn comes when `led` reaches `due`.
 internal type Ticket {
   pub readonly wait: Wait? = none,
   report: Int = 0,
@@ -57,9 +63,12 @@ internal type Ticket {
   batches_led: Int = 0,
   due: Int = 0,
   slow_pauses: Int = 0,
+  refusals: Int = 0,
 }
 
 pub fn Ticket.new() -> Ticket { Ticket {} }
+
+pub fn Ticket.count_refusal(edit self) { @refusals += 1 }
 
 pub fn Turns.new() -> Turns { Turns {} }
 
@@ -75,6 +84,7 @@ pub fn Turns.report(edit self, last: Ticket) -> Ticket {
   @reports += 1
   if is_leader {
     @leader = @reports
+    if last.refusals > max_refusals { return @ticket(last.batches_led) }
     @led += 1
     return @ticket(min(last.batches_led + 1, turn_length))
   }
