@@ -29,6 +29,21 @@ claim never uses Heap except [
 // `alignment`. So will every block's offset and size be. The addresses are divided among `zones`
 // locks, which can be from 1 to 64.
 pub fn new(capacity: Int, alignment: Int = 1, zones: Int = 32) -> List<Shard> fails BadLayout {
+  // The heap has just the layout that was asked for, and only one that makes no sense is refused.
+  claim succeeds
+    == (1 <= capacity <= 1 << 56
+      and alignment >= 1
+      and capacity % alignment == 0
+      and 1 <= zones <= 64)
+
+  claim if succeeds {
+    result.size > 0 and every key, shard in result {
+      shard.layout(key).capacity == capacity
+        and shard.layout(key).alignment == alignment
+        and shard.layout(key).zones == zones
+    }
+  }
+
   shard.all_free(Layout(capacity, alignment, zones))
 }
 

@@ -6,6 +6,11 @@ fn used(offset: Size, size: Size) -> Block { Block { offset, size, is_free: fals
 
 fn hole(offset: Size, size: Size) -> Block { Block { offset, size, is_free: true } }
 
+test "a heap has single bytes and 32 zones, unless it's given another layout" {
+  layout = with Heap = new(1 << 20) { Heap.layout(0) }
+  expect layout.alignment == 1 and layout.zones == 32
+}
+
 test "blocks are cut from the start of a hole, at the alignment" {
   with Heap = new(64, alignment: 8, zones: 4) {
     var client = Client()
