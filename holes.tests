@@ -1,6 +1,9 @@
 import sim
 import tasks
 import ./model { Model, expect_heap_to_match }
+import ./plans { Merge, Span }
+
+fn span(start: Size, end: Size) -> Span { Span { start, end } }
 
 fn used(offset: Size, size: Size) -> Block { Block { offset, size, is_free: false } }
 
@@ -73,6 +76,27 @@ test "the largest region works like any other" {
     client.free(1)
     client.free(0)
     expect client.allocate(capacity) == 0
+  }
+}
+
+// Each stale answer is what the call would have seen if another had got in just after it looked.
+test "a Client counts each time that it repeats work, and keeps counting from call to call" {
+  with Heap = new(64, zones: 1) {
+    var client = Client()
+    expect client.allocate(16) == 0
+    for times in 1..=2 {
+      Heap.best_fit.answer_next(span(0, 64))
+      expect client.allocate(16) == 16
+
+      Heap.plan_merge.answer_next(Merge { block: span(16, 32), hole: span(0, 64) })
+      client.free(16)
+
+      // Only the last two bins could have a hole of 32 bytes.
+      for _ in 0..2 { Heap.best_fit.answer_next(none) }
+      client.free(client.allocate(32))
+      expect client.contention
+        == Contention { holes_lost: times, holes_missed: times, neighbors_changed: times }
+    }
   }
 }
 
