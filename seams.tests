@@ -47,3 +47,18 @@ test "evenly spaced addresses don't bunch up" {
   for i in 0..4000 { seams.add(seam_at(i * stride)) }
   expect seams.groups.sum(group => group.passed) < 4000
 }
+
+type Crowd = Int where 1 <= it <= 100
+
+test "a table's size follows the most seams that it has had at once" (crowd: Crowd) {
+  var seams = Seams()
+  for address in 0..1000 {
+    if address >= crowd {
+      seams.remove(seams.find(address - crowd) else panic("it was added"))
+    }
+
+    seams.add(seam_at(address))
+  }
+
+  expect seams.slots.size <= max(3 * crowd, group_size)
+}
