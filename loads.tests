@@ -2,7 +2,8 @@
 
 import random
 import sim
-import ./holes { Block, Client, Heap }
+import ./holes { Block, Client, Heap, Outcome }
+import ./stepping { Call, Request }
 
 // Every block and hole, by offset.
 type PlainHeap { alignment: Size, blocks: List<Block> }
@@ -16,15 +17,21 @@ fn PlainHeap.allocate(edit self, request: Size) -> Size? {
     best = at
   }
 
-  found = try best
-  hole = @blocks[found]
-  @blocks[found] = Block { offset: hole.offset, size, is_free: false }
-  if hole.size > size {
-    rest = Block { offset: hole.offset + size, size: hole.size - size, is_free: true }
-    @blocks.insert(found + 1, rest)
-  }
+  offset = @blocks[try best].offset
+  @give(offset, request)
+  offset
+}
 
-  hole.offset
+// Cuts a block from the hole that starts at this offset, which has to fit it.
+fn PlainHeap.give(edit self, offset: Size, request: Size) {
+  size = request.ceil_div(@alignment) * @alignment
+  at = @blocks.partition_point(block => block.offset < offset)
+  hole = @blocks[at]
+  expect hole.offset == offset and hole.is_free and hole.size >= size
+  @blocks[at] = Block { offset, size, is_free: false }
+  if hole.size > size {
+    @blocks.insert(at + 1, Block { offset: offset + size, size: hole.size - size, is_free: true })
+  }
 }
 
 fn PlainHeap.free(edit self, offset: Size) {
@@ -90,12 +97,12 @@ test "many holes of the same few sizes are given out lowest first" {
   compare(load, 2, (edit rng) => unit * rng.between(20, 23))
 }
 
-test "generated regions of any scale get the plain heap's offsets" (seed: u32) {
+// Draws a region of any scale, and the smallest size of buffers that span this many doublings.
+fn any_load(doublings: Size) -> (Load, Size) {
   alignment = sim.one_of([1, 2, 3, 12, 255, 256, 257, 1 << 20])
   most_units = ((1 << 56) >> Sim.below(56)) / alignment
   units = max(1, most_units - sim.one_of([0, 1, Sim.below(most_units / 2 + 1)]))
   buffers = 1 + Sim.below(200)
-  doublings = 1 + Sim.below(10)
   load = Load {
     capacity: units * alignment,
     alignment,
@@ -105,9 +112,58 @@ test "generated regions of any scale get the plain heap's offsets" (seed: u32) {
   }
 
   smallest = max(1, (load.capacity / buffers) >> sim.one_of([doublings / 2, Sim.below(40)]))
-  compare(
-    load,
-    seed,
-    (edit rng) => min(spread_size(edit rng, min(smallest, 1 << 46), doublings), load.capacity),
-  )
+  (load, min(smallest, 1 << 46))
+}
+
+test "generated regions of any scale get the plain heap's offsets" (seed: u32) {
+  doublings = 1 + Sim.below(10)
+  (load, smallest) = any_load(doublings)
+  compare(load, seed, (edit rng) => min(spread_size(edit rng, smallest, doublings), load.capacity))
+}
+
+// Expects an outcome to be right for the heap as it is at the call's last step, and applies it.
+fn PlainHeap.follow(edit self, request: Request, outcome: Outcome) {
+  match (request, outcome) {
+    (:allocate(size), :allocated(offset)) => @give(offset, size)
+    (:allocate(size), _) => expect outcome == :refused(:no_room) and @allocate(size) is none
+    (:free(offset), _) => {
+      is_in_use = @blocks.any(block => block.offset == offset and not block.is_free)
+      expect outcome == if is_in_use { :freed } else { :refused(:not_allocated) }
+      if is_in_use { @free(offset) }
+    }
+  }
+}
+
+// The heaps of interleavings.tests are too small for a plan to go stale in a bin's tree, or at an
+// alignment. Here some calls are far slower than others, and several may free the same offset.
+test "calls that overlap in a region of any scale get right answers" (seed: u32) {
+  set_time_limit(120s)
+  doublings = 1 + Sim.below(10)
+  (load, smallest) = any_load(doublings)
+  whole = Block { offset: 0, size: load.capacity, is_free: true }
+  var plain = PlainHeap { alignment: load.alignment, blocks: [whole] }
+  var rng = random.new(seed), calls = List<(Request, Call)?>.filled(8, none)
+  with Heap = holes.new(load.capacity, load.alignment, load.zones) {
+    for _ in 0..20 * load.rounds {
+      edit slot = calls[rng.below(1 + rng.below(calls.size))]
+      var (request, call) = slot.take() else {
+        request: Request = if rng.below(2 * load.buffers) < plain.blocks.size {
+          :free(plain.blocks[rng.below(plain.blocks.size)].offset)
+        } else {
+          :allocate(spread_size(edit rng, smallest, doublings))
+        }
+
+        (request, Call(request))
+      }
+
+      _ = call.step()
+      if call.outcome() is some(outcome) {
+        plain.follow(request, outcome)
+      } else {
+        slot = (request, call)
+      }
+    }
+
+    expect holes.blocks() == plain.blocks
+  }
 }
