@@ -70,7 +70,12 @@ pub inline fn Pace.count_call(edit self, layout: Layout) {
   if @calls_left == 0 { @end_batch(layout) }
 }
 
-pub inline fn Pace.count_refusal(edit self) { @ticket.count_refusal() }
+pub inline fn Pace.count_refusal(edit self) {
+  // Being refused doesn't bring a Client's next wait any sooner.
+  claim @calls_left == old @calls_left
+
+  @ticket.count_refusal()
+}
 
 spec fn is_last_answer(ticket: Ticket) -> Bool {
   if Heap.ask_again called {

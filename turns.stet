@@ -68,7 +68,12 @@ internal type Ticket {
 
 pub fn Ticket.new() -> Ticket { Ticket {} }
 
-pub fn Ticket.count_refusal(edit self) { @refusals += 1 }
+pub fn Ticket.count_refusal(edit self) {
+  // Being refused doesn't make a Client seem to have company.
+  claim @report == old @report
+
+  @refusals += 1
+}
 
 pub fn Turns.new() -> Turns { Turns {} }
 
