@@ -21,7 +21,7 @@ fn main() {
 
 | Call | What it does |
 |-|-|
-| `holes.new(capacity, alignment = 1, zones = 32)` | Makes a heap of up to 2^56 bytes, with 1 to 64 zones. The capacity has to be a multiple of the alignment. |
+| `holes.new(capacity, alignment = 1, zones = 32)` | Makes a heap of 1 to 2^56 bytes, with 1 to 64 zones. The alignment has to be a positive divisor of the capacity. |
 | `client.allocate(size)` | Returns the offset of a new block, or fails with `:no_room` or `:bad_size`. |
 | `client.free(offset)` | Frees any thread's block, or fails with `:not_allocated`. A second free is caught only until another block starts at that offset. |
 | `client.contention` | Counts the times that this client had to repeat work because of another: `holes_lost`, `holes_missed` and `neighbors_changed`. |
@@ -62,7 +62,7 @@ Each *zone* of addresses has a lock, and the size tags at the ends of its blocks
 
 A call looks around one lock at a time, and makes a plan. Then it takes the two to seven locks that the plan needs, checks that it still holds, and makes the whole change. If a neighbor changed in between, it starts again. So a hole that's being merged is never out of the bins for others to miss. It can still move to a bin that a search has passed, so a request is refused only after a last search that holds every bin that could serve it. steps.stet has all of this.
 
-Threads that do little but call the heap take turns, since together they'd spend most of their time fetching each other's cache lines. One runs for about 5 ms while the others wait between calls, with no zone or bin locked. **So under that load a call can be held back for 20 ms, and at worst about 50 ms.** Threads that do more than about 0.4 µs of other work for each call run side by side. turns.stet has the rules, and NOTES.md the limits.
+Threads that do little but call the heap take turns, since together they'd spend most of their time fetching each other's cache lines. One runs for about 5 ms while the others wait between calls, with no zone or bin locked. **So under that load a call can be held back for 20 ms, and sometimes 50 ms.** That's with up to 16 threads on four cores, and 64 threads have waited 80 ms. Threads run side by side if they all do more than about 0.4 µs of other work for each call. One that keeps being refused doesn't keep the others waiting. turns.stet has the rules, and NOTES.md the limits.
 
 ## Speed
 bench/main.stet keeps replacing some 2,000 buffers of 64 KiB to 8 MiB in a region of 4 GiB. These are its times for 20 million calls in all, on a four-core virtual machine, where they vary by about a tenth.
@@ -77,6 +77,7 @@ A program with one thread is faster because Stet then skips its locks. With more
 
 ## What's proved, and what's tested
 **Proved about the whole heap,** for every layout, any number of calls and any order of their steps (proved.stet and rules.stet):
+- `holes.new` makes just the layout that's asked for, and refuses only those that the table above rules out.
 - No byte is given out twice. A new block is the request rounded up to the alignment, lies in the region, and shares no byte with a block that's in use. A block stays in use until a free of its offset succeeds.
 - No byte is lost. Each is in a block or a hole, and when no block is in use the region is one hole.
 - No two holes touch, after any step.
@@ -86,6 +87,7 @@ A program with one thread is faster because Stet then skips its locks. With more
 Those proofs follow the code that threads run, down through the zones, the table of seams, the bins, the rack and the packing of a hole into a number. They stop in these places:
 - They take each step to be indivisible. They run on the real shards without their locks, through whole.stet, which stands in for Stet's list of providers. That a step holds its locks throughout is only tested.
 - They cover the steps that return. That no step panics or loops forever, and that calls finish, is only tested.
+- They take each Client and Call to have been made for this heap's layout, which is checked as it runs.
 - They take the claims of Stet's own libraries as given, such as those of the bins' tree.
 
 **Proved about locks:**
@@ -98,8 +100,8 @@ Those proofs follow the code that threads run, down through the zones, the table
 
 **Checked as it runs:** the last search and `blocks` touch only what they've locked, and a Client or a Call is used only with a heap of the layout that it was made for. Listing a hole twice panics too, unless its first entry is in the tree and the second would go in the rack, which only the proof rules out.
 
-**Only tested,** besides the above: that a call that runs alone gets the best hole of all (it's proved for each bin), the list from `blocks`, the contention counts, that a replay gives the run that it should, and that turns are shared fairly.
+**Only tested,** besides the above: that a call that runs alone gets the best hole of all (it's proved for each bin), the list from `blocks`, the contention counts, that a replay gives the run that it should, that turns are shared fairly, and that nobody goes on waiting for a Client that keeps being refused.
 - Every interleaving of any two calls on any heap of five bytes, and of any three on three bytes, is compared with a plain heap after each step, as are generated longer runs. A split or a merge has to change just the zones and bins whose locks it reports.
 - In test/locks.stet, a real thread holds locks while another tries each kind of step. The step has to wait for each lock that stepping reports, and for no other. A Client's call has to need no others either.
-- Regions of up to 2^56 bytes, and the benchmark's, give the same offsets as a plain list of blocks.
+- Regions of up to 2^56 bytes, and the benchmark's, give the same offsets as a plain list of blocks. Calls that overlap in such regions are checked against it too.
 - Clients race on simulated cores, and on eight real threads in test/stress.stet.

@@ -64,7 +64,8 @@ pub fn Layout.block_size(self, size: Size) -> Size {
   }
 }
 
-// Returns the key of the zone that has this address. The region's end belongs to the last zone.
+// Returns the key of the zone that has this address. The last zone has no upper limit, so the
+// region's end is in a zone too.
 pub fn Layout.zone_of(self, address: Size) -> Size {
   claim result < @zones
 
