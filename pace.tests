@@ -28,6 +28,16 @@ test "a Client waits one pause for another that has stopped, and is then alone" 
   expect Heap.ask_again.calls.size == 1 and Heap.nap never called
 }
 
+test "two ordinary Clients that alternate never wait" {
+  var first = Client(), second = Client()
+  for _ in 0..100 {
+    make_calls(edit first, 32)
+    make_calls(edit second, 32)
+  }
+
+  expect Heap.ask_again never called and Heap.nap never called
+}
+
 test "a Client that's always told to wait goes ahead after 500 pauses, or 50 naps" {
   set_time_limit(120s)
   (wait, times) = each((Wait.pause, 500), (Wait.nap, 50))
