@@ -4,8 +4,9 @@
 // interleaving of any number of calls, as long as no other thread can see a step half done. That's
 // the job of the locks, which these proofs leave out.
 
-import ./holes { Contention, Heap, Outcome }
+import ./holes { Client, Contention, Heap, Outcome }
 import ./layout { Layout }
+import ./pace
 import ./plans { Merge, Span, Split }
 import ./rules { are_apart, is_block, is_hole, is_merged, is_sound, is_split, is_unchanged }
 import ./stepping { Request }
@@ -246,4 +247,20 @@ inline fn advance(edit heap: Whole, stage: Stage) -> Stage {
 proof fn rounding_skips_no_size(layout: Layout, request: Int, rounded: Int, size: Int) {
   require is_block_for(layout, request, rounded)
   claim if 0 <= size < rounded and layout.is_aligned(size) { size < request }
+}
+
+// Makes any calls with an ordinary Client. The heap may answer anything, so this holds whatever
+// other Clients do.
+fn call_without_turns(requests: [Request]) uses Heap {
+  // It's never held back, and nobody hears of it who could wait for it.
+  claim pace.Spinner.take_root never called and Heap.nap never called
+  claim Heap.report never called and Heap.ask_again never called
+
+  var client = Client()
+  for request in requests {
+    match request {
+      :allocate(size) => _ = client.allocate(size) catch _ { continue }
+      :free(offset) => client.free(offset) catch _ {}
+    }
+  }
 }
