@@ -71,16 +71,31 @@ pub data Contention { holes_lost: Int = 0, holes_missed: Int = 0, neighbors_chan
 
 // One thread's way into the heap. It holds no memory of its own, so it can be dropped at any time.
 // Its counts are its own, so that counting isn't one more thing for threads to compete over.
-//
-// While several threads do little but call the heap, their Clients take turns, so a call can be
-// held back for some milliseconds.
 pub type Client {
   layout: Layout,
-  pace: Pace = Pace(),
+  pace: Pace?,  // Only a Client that takes turns has one.
   pub readonly contention: Contention = Contention {},
 }
+  // The choice lasts for life, and an ordinary Client has no dealings with those that take turns.
+  claim every method { @takes_turns() == (old self).takes_turns() }
+  claim every method {
+    if not (old self).takes_turns() {
+      Heap.report never called and Heap.ask_again never called and Heap.nap never called
+    }
+  }
 
-pub fn Client.new() -> Client uses Heap { Client { layout: Heap.layout(0) } }
+internal spec fn Client.takes_turns(self) -> Bool { @pace is not none }
+
+// An ordinary Client waits only for the locks that its own steps need.
+//
+// Those that ask to take turns wait for one another while they do little but call the heap. They
+// get several times as much done in all, but a call can be held back for tens of milliseconds. So
+// don't ask in a thread that retries when it's refused, or that has a frame to finish.
+pub fn Client.new(takes_turns: Bool = false) -> Client uses Heap {
+  claim result.takes_turns() == takes_turns
+
+  Client { layout: Heap.layout(0), pace: if takes_turns { Pace() } else { none } }
+}
 
 // Returns the offset of a new block of at least `size` bytes.
 pub fn Client.allocate(edit self, size: Int) -> Size fails Refusal uses Heap {
@@ -134,15 +149,25 @@ fn Client.finish(edit self, first: Stage) -> Outcome {
   claim before Pace.count_call { Pace.count_call never called and steps.advance never called }
   claim never uses pace.Spinner.take_root except [Pace.count_call]
 
+  // Only a Client that asked for turns counts its calls, or waits. The type's claim rules out naps.
+  claim Pace.count_call.calls.size == if (old self).takes_turns() { 1 } else { 0 }
+  claim (old self).takes_turns() or pace.Spinner.take_root never called except [Heap.nap]
+
+  // Outside its steps, an ordinary Client's call takes one lock if it has no steps, or else none.
+  claim never uses Heap except [steps.advance, Pace.count_call, Heap.confirm_layout]
+  claim if not (old self).takes_turns() {
+    Heap.confirm_layout.calls.size == if first is :done(_) { 1 } else { 0 }
+  }
+
   // A call's first step checks that this is the right heap, but one that's refused on sight has
   // none. Asking the shard for turns holds up no split or merge.
   if first is :done(_) { Heap.confirm_layout(@layout.turns_key(), @layout) }
 
-  @pace.count_call(@layout)
+  if edit @pace is some(pace) { pace.count_call(@layout) }
   var stage = first
   loop {
     if stage is :done(outcome) {
-      if outcome is :refused(_) { @pace.count_refusal() }
+      if outcome is :refused(_) and edit @pace is some(pace) { pace.count_refusal() }
       return outcome
     }
 

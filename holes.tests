@@ -118,7 +118,7 @@ test "a Client from a heap of another shape is stopped before it changes anythin
 test "a Client from another heap is stopped however many calls it has made" {
   sim.allow_panics(1)
   stranger = with Heap = new(128) {
-    var client = Client()
+    var client = Client(takes_turns: each(false, true))
     for _ in 0..each(30..34) { _ = client.allocate(1) }
     client
   }

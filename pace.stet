@@ -1,4 +1,4 @@
-// A Client's side of taking turns, which turns.stet explains.
+// A Client's side of taking turns, which turns.stet explains. An ordinary Client has no part in it.
 
 import ./holes { Heap }
 import ./layout { Layout }

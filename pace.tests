@@ -13,7 +13,7 @@ fn make_calls(edit client: Client, count: Int) {
 }
 
 test "a Client that's alone reports every 32nd call, and never waits" {
-  var client = Client()
+  var client = Client(takes_turns: true)
   make_calls(edit client, 31)
   expect Heap.report never called
   make_calls(edit client, 1 + 99 * 32)
@@ -22,7 +22,7 @@ test "a Client that's alone reports every 32nd call, and never waits" {
 }
 
 test "a Client waits one pause for another that has stopped, and is then alone" {
-  var first = Client(), second = Client()
+  var first = Client(takes_turns: true), second = Client(takes_turns: true)
   make_calls(edit first, 32)
   make_calls(edit second, 100 * 32)
   expect Heap.ask_again.calls.size == 1 and Heap.nap never called
@@ -43,7 +43,7 @@ test "a Client that's always told to wait goes ahead after 500 pauses, or 50 nap
   (wait, times) = each((Wait.pause, 500), (Wait.nap, 50))
   Heap.report.answer_next(turns.told_to(wait))
   for _ in 0..times { Heap.ask_again.answer_next(turns.told_to(wait)) }
-  var client = Client()
+  var client = Client(takes_turns: true)
   make_calls(edit client, 31)
   expect client.allocate(1) == 0
   expect Heap.ask_again.calls.size == times
@@ -54,7 +54,7 @@ test "a Client isn't kept waiting once its turn has come" {
   Heap.report.answer_next(turns.told_to(:pause))
   for wait in [Wait.nap, :pause] { Heap.ask_again.answer_next(turns.told_to(wait)) }
   Heap.ask_again.answer_next(Ticket())
-  var client = Client()
+  var client = Client(takes_turns: true)
   make_calls(edit client, 32)
   expect Heap.ask_again.calls.size == 3 and Heap.nap.calls.size == 1
 }
@@ -63,7 +63,7 @@ test "a Client isn't kept waiting once its turn has come" {
 // told.
 fn after_one_pause(lead: fn(edit Client)) -> Wait? {
   key = Heap.layout(0).turns_key()
-  var leader = Client()
+  var leader = Client(takes_turns: true)
   make_calls(edit leader, 32)
   waiter = Heap.report(key, Ticket())
   expect waiter.wait == :pause

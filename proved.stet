@@ -249,8 +249,8 @@ proof fn rounding_skips_no_size(layout: Layout, request: Int, rounded: Int, size
   claim if 0 <= size < rounded and layout.is_aligned(size) { size < request }
 }
 
-// Makes any calls with an ordinary Client. The heap may answer anything, so this holds whatever
-// other Clients do.
+// Makes any calls with an ordinary Client, to prove rule 8 of NOTES.md. The heap may answer
+// anything, so this holds whatever other Clients do.
 fn call_without_turns(requests: [Request]) uses Heap {
   // It's never held back, and nobody hears of it who could wait for it.
   claim pace.Spinner.take_root never called and Heap.nap never called

@@ -31,7 +31,7 @@ test "a Client on another heap gives no answer and changes nothing" (home: Shape
   sim.allow_panics(1)
   (away, request) = (home.each_other(), home.each_request())
   stranger = with Heap = holes.new(home.capacity(), home.alignment, home.zones) {
-    var client = Client()
+    var client = Client(takes_turns: each(false, true))
     for _ in 0..pairs { client.free(client.allocate(1)) }
     client
   }

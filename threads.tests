@@ -71,7 +71,7 @@ test "threads that make enough calls to take turns all finish, and are never ref
   set_time_limit(120s)
   with Heap = holes.new(3, zones: 2) {
     _ = simulate(only: [], () => cores.map([0, 1, 2], _ => {
-      var client = Client()
+      var client = Client(takes_turns: true)
       for _ in 0..70 { client.free(client.allocate(1)) }
     }))
 

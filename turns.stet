@@ -1,4 +1,5 @@
-// Decides whose turn it is, while threads do little but call the heap.
+// Decides whose turn it is, while threads do little but call the heap. Here a Client is one that
+// asked to take turns, since the others never report.
 //
 // Such threads spend nearly all of their time fetching locks and tags from each other's caches, so
 // together they get several times less done than one would alone. So one Client leads, and the

@@ -37,7 +37,7 @@ fn Tally.text(self, load: Load) -> Text {
 fn mix(checksum: u64, n: Int) -> u64 { (checksum ^ u64(n)).rotate_left(5) *% 0x9e37_79b9_7f4a_7c15 }
 
 fn replace_buffers(load: Load, thread: Int, threads: Int) {
-  var client = Client(), rng = random.stream(1, thread), tally = Tally {}
+  var client = Client(takes_turns: true), rng = random.stream(1, thread), tally = Tally {}
   var held = List<(Size, Size)?>.filled(load.buffers / threads, none)
   for _ in 0..load.calls / 2 / threads {
     edit slot = held[rng.below(held.size)]

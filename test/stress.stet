@@ -27,12 +27,10 @@ fn Ledger.pass(edit self, offset: Size, size: Size, from: Int?, to: Int?) {
   }
 }
 
-// Allocates and frees at random, and ends with `max_held` blocks in use. Clients that last take
-// turns, and then seldom overlap. A new one doesn't wait, so `must_race` keeps replacing it.
-fn churn(edit client: Client, thread: Int, must_race: Bool) {
+// Allocates and frees at random, and ends with `max_held` blocks in use.
+fn churn(edit client: Client, thread: Int) {
   var rng = random.stream(1, thread), held = List<(Size, Size)>()
-  for round in 0..rounds {
-    if must_race and round % 8 == 0 { client = Client() }
+  for _ in 0..rounds {
     if held.size == max_held {
       (offset, size) = held.swap_remove(rng.below(max_held))
       Owners.pass(offset, size, thread, none)
@@ -50,11 +48,12 @@ fn check(is_true: Bool, rule: Str) {
   if not is_true { panic("broken: {rule}") }
 }
 
-fn crowded_heap(zones: Int, must_race: Bool) {
+// Ordinary Clients race, while those that take turns seldom overlap with one another.
+fn crowded_heap(zones: Int, turn_takers: Int) {
   with Heap = holes.new(capacity, zones: zones), Owners = Ledger {} {
     cores.each(threads, thread => {
-      var client = Client()
-      churn(edit client, thread, must_race)
+      var client = Client(takes_turns: thread < turn_takers)
+      churn(edit client, thread)
       Console.print("{zones} zones, thread {thread}: {client.contention}")
     })
 
@@ -65,14 +64,14 @@ fn crowded_heap(zones: Int, must_race: Bool) {
       check(not (blocks[i - 1].is_free and blocks[i].is_free), "no two free blocks touch")
     }
 
-    free_together(blocks.filter(block => not block.is_free), capacity)
+    free_together(blocks.filter(block => not block.is_free), capacity, turn_takers)
   }
 }
 
 // Deals the blocks out in turn, so that each one's neighbors are freed by other threads.
-fn free_together(blocks: [Block], region_size: Size) {
+fn free_together(blocks: [Block], region_size: Size, turn_takers: Int) {
   cores.each(threads, thread => {
-    var client = Client()
+    var client = Client(takes_turns: thread < turn_takers)
     for i in thread..blocks.size by threads { client.free(blocks[i].offset) }
   })
 
@@ -81,25 +80,24 @@ fn free_together(blocks: [Block], region_size: Size) {
 }
 
 // Fills the largest region to its last byte.
-fn largest_heap() {
+fn largest_heap(turn_takers: Int) {
   count = 1 << 17
   size = (1 << 56) / count
   with Heap = holes.new(1 << 56, zones: 64) {
-    cores.each(threads, _ => {
-      var client = Client()
+    cores.each(threads, thread => {
+      var client = Client(takes_turns: thread < turn_takers)
       for _ in 0..count / threads { _ = client.allocate(size) }
     })
 
     blocks = holes.blocks()
     check(blocks.size == count and blocks.all(block => not block.is_free), "the region is full")
-    free_together(blocks, 1 << 56)
+    free_together(blocks, 1 << 56, turn_takers)
   }
 }
 
 fn main() {
-  for zones in [1, 5, 64] {
-    for must_race in [true, false] { crowded_heap(zones, must_race) }
+  for turn_takers in [0, threads / 2, threads] {
+    for zones in [1, 5, 64] { crowded_heap(zones, turn_takers) }
+    largest_heap(turn_takers)
   }
-
-  largest_heap()
 }
