@@ -58,6 +58,17 @@ test "a freed block absorbs the holes on both sides" {
   }
 }
 
+test "Clients of either kind share a heap, and free each other's blocks" {
+  with Heap = new(64, alignment: 8, zones: 4) {
+    var a = Client(takes_turns: each(false, true)), b = Client(takes_turns: each(false, true))
+    expect a.allocate(10) == 0 and b.allocate(8) == 16 and a.allocate(40) == 24
+    b.free(0)
+    expect a.allocate(24) fails :no_room
+    b.free(16)
+    expect a.allocate(24) == 0
+  }
+}
+
 test "only the start of a block that's in use can be freed" {
   with Heap = new(64) {
     var client = Client()
@@ -133,13 +144,13 @@ test "a Client from another heap is stopped however many calls it has made" {
 
 test "a Client from a smaller heap is stopped, and doesn't refuse what's beyond its own heap" {
   sim.allow_panics(1)
-  stranger = with Heap = new(64) { Client() }
+  stranger = with Heap = new(64) { Client(takes_turns: each(false, true)) }
   with Heap = new(1024) {
     for _ in 0..2 { _ = Client().allocate(100) }
-    frees = each(false, true)
+    (frees, number) = each((false, 8), (false, 100), (true, 100))
     expect tasks.isolated(() => {
       var client = copy stranger
-      if frees { try_free(edit client, 100) } else { try_allocate(edit client, 100) }
+      if frees { try_free(edit client, number) } else { try_allocate(edit client, number) }
     }) fails tasks.StopReport { .. }
   }
 }
@@ -151,12 +162,13 @@ test "calls that run alone agree with a plain heap" (
   quarters: Small,
   alignment: Small,
   zones: Small,
+  takes_turns: Bool,
   actions: List<Action>,
 ) {
   capacity = 4 * quarters * alignment
   var model = Model(capacity, alignment)
   with Heap = new(capacity, alignment, zones) {
-    var client = Client()
+    var client = Client(takes_turns)
     for action in actions {
       (outcome, expected) = match action {
         :allocate(size) => (try_allocate(edit client, size), model.allocate(size))

@@ -28,14 +28,28 @@ test "a Client waits one pause for another that has stopped, and is then alone" 
   expect Heap.ask_again.calls.size == 1 and Heap.nap never called
 }
 
-test "two ordinary Clients that alternate never wait" {
-  var first = Client(), second = Client()
-  for _ in 0..100 {
-    make_calls(edit first, 32)
-    make_calls(edit second, 32)
-  }
+// Makes 6,400 calls in all, a batch at a time.
+fn alternate(take first: Client, take second: Client) {
+  var clients = [first, second]
+  for batch in 0..200 { make_calls(edit clients[batch % 2], 32) }
+}
 
+test "two ordinary Clients that alternate never wait" {
+  alternate(Client(), Client())
+  expect Heap.report never called and Heap.ask_again never called and Heap.nap never called
+}
+
+test "nobody waits when an ordinary Client alternates with one that takes turns" {
+  is_first = each(false, true)
+  alternate(Client(takes_turns: is_first), Client(takes_turns: not is_first))
+  expect Heap.report.calls.size == 100
   expect Heap.ask_again never called and Heap.nap never called
+}
+
+test "two Clients that take turns and alternate pause between longer and longer truces" {
+  alternate(Client(takes_turns: true), Client(takes_turns: true))
+  expect Heap.report.calls.size == 200 and Heap.report.calls[1].result?.wait == :pause
+  expect Heap.ask_again.calls.size == 5 and Heap.nap never called
 }
 
 test "a Client that's always told to wait goes ahead after 500 pauses, or 50 naps" {

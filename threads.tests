@@ -78,3 +78,34 @@ test "threads that make enough calls to take turns all finish, and are never ref
     expect_heap_to_match(Model(3, 1))
   }
 }
+
+// The blocks that are in use, oldest first. Each has two bytes.
+type Pile { offsets: Deque<Size> = Deque() }
+
+locked port InUse = Pile { add, take_oldest }
+
+fn Pile.add(edit self, offset: Size) {
+  expect @offsets.all(other => (other - offset).abs() >= 2)
+  @offsets.push_back(offset)
+}
+
+fn Pile.take_oldest(edit self) -> Size { @offsets.pop_front() else panic("a block is in use") }
+
+test "threads of both kinds free each other's blocks, and only those that asked take turns" {
+  set_time_limit(120s)
+  with Heap = holes.new(16, zones: 3), InUse = Pile {} {
+    for _ in 0..4 { InUse.add(Client().allocate(2)) }
+    _ = simulate(only: [], () => cores.map([true, false, true, false], takes_turns => {
+      var client = Client(takes_turns)
+      for _ in 0..32 {
+        InUse.add(client.allocate(2))
+        client.free(InUse.take_oldest())
+      }
+    }))
+
+    // Two threads reported two batches each, and a Client waits only after a report of its own.
+    expect Heap.report.calls.size == 4
+    for _ in 0..4 { Client().free(InUse.take_oldest()) }
+    expect_heap_to_match(Model(16, 1))
+  }
+}

@@ -64,7 +64,18 @@ fn scenes() -> List<Scene> {
 }
 
 // What's tried while the locks are held: one step of a stepping Call, or a Client's whole call.
-type Work = step(Size) | whole_call
+type Work = step(Size) | ordinary_call | call_with_turns
+
+// An ordinary Client has made 31 calls, so that the next is where it would wait if it took turns.
+fn Work.client(self) -> Client {
+  if self is :call_with_turns { return Client(takes_turns: true) }
+  var client = Client()
+  for _ in 0..31 {
+    client.free(-1) catch _ {}
+  }
+
+  client
+}
 
 data Period { from: MonotonicTime, to: MonotonicTime }
 
@@ -89,7 +100,7 @@ fn spin_until(time: MonotonicTime) {
 fn try_beside(scene: Scene, work: Work, keys: [Int], length: Duration) -> Bool? {
   with Heap = holes.new(capacity, zones: zones), Times = Stopwatch {} {
     scene.arrange()
-    new_client = Client()
+    ready_client = work.client()
     var paused_call = Call(scene.request)
     if work is :step(steps_before) {
       for _ in 0..steps_before { _ = paused_call.step() }
@@ -103,13 +114,13 @@ fn try_beside(scene: Scene, work: Work, keys: [Int], length: Duration) -> Bool? 
         Period { from, to: Clock.monotonic() }
       })
     } else {
-      var client = copy new_client, call = copy paused_call
+      var client = copy ready_client, call = copy paused_call
       spin_until(start + length / 2)
       from = Clock.monotonic()
       match (work, scene.request) {
         (:step(_), _) => _ = call.step()
-        (:whole_call, :allocate(size)) => _ = client.allocate(size) catch :no_room { 0 }
-        (:whole_call, :free(offset)) => client.free(offset)
+        (_, :allocate(size)) => _ = client.allocate(size) catch :no_room { 0 }
+        (_, :free(offset)) => client.free(offset)
       }
 
       Times.note_work(Period { from, to: Clock.monotonic() })
@@ -162,6 +173,8 @@ fn main() {
       all_reported.extend(reported)
     }
 
-    expect_no_wait(scene, :whole_call, keys_other_than(all_reported))
+    for call in [Work.ordinary_call, :call_with_turns] {
+      expect_no_wait(scene, call, keys_other_than(all_reported))
+    }
   }
 }
