@@ -1,5 +1,6 @@
 // Times threads that keep replacing buffers in one tight region. With no arguments it runs every
-// load on 1, 2, 4 and 8 threads, and `bench render 4` runs just one.
+// load on 1, 2, 4 and 8 threads, with each kind of Client. `bench render 4 ordinary` or
+// `bench render 4 turns` runs just one.
 
 import cores
 import holes { Client, Heap }
@@ -16,6 +17,8 @@ table Load | capacity: Int | alignment: Int | buffers: Int | smallest: Int | dou
   tiny   | 192         | 1   | 8         | 4        | 3 | 0      | 4_000_000
   crumbs | 120_000_000 | 12  | 1_000_000 | 16       | 4 | 0      | 8_000_000
 }
+
+type Kind = ordinary | turns
 
 locked port Totals = Tally { add, text }
 
@@ -36,8 +39,8 @@ fn Tally.text(self, load: Load) -> Text {
 
 fn mix(checksum: u64, n: Int) -> u64 { (checksum ^ u64(n)).rotate_left(5) *% 0x9e37_79b9_7f4a_7c15 }
 
-fn replace_buffers(load: Load, thread: Int, threads: Int) {
-  var client = Client(takes_turns: true), rng = random.stream(1, thread), tally = Tally {}
+fn replace_buffers(load: Load, kind: Kind, thread: Int, threads: Int) {
+  var client = Client(takes_turns: kind is :turns), rng = random.stream(1, thread), tally = Tally {}
   var held = List<(Size, Size)?>.filled(load.buffers / threads, none)
   for _ in 0..load.calls / 2 / threads {
     edit slot = held[rng.below(held.size)]
@@ -59,26 +62,29 @@ fn replace_buffers(load: Load, thread: Int, threads: Int) {
   Totals.add(tally)
 }
 
-fn time(load: Load, threads: Int) {
+fn time(load: Load, threads: Int, kind: Kind) {
   with Heap = holes.new(load.capacity, load.alignment), Totals = Tally {} {
     start = Clock.monotonic()
-    cores.each(threads, thread => replace_buffers(load, thread, threads))
+    cores.each(threads, thread => replace_buffers(load, kind, thread, threads))
     took = (Clock.monotonic() - start).ms()
-    Console.print("{load.name} on {threads}: {took} ms, {Totals.text(load)}")
+    Console.print("{load.name} on {threads}, {kind.name}: {took} ms, {Totals.text(load)}")
   }
 }
 
 fn main() -> u8 {
   match Env.args() {
     [] => for load in Load.all {
-      for threads in [1, 2, 4, 8] { time(load, threads) }
+      for kind in Kind.all {
+        for threads in [1, 2, 4, 8] { time(load, threads, kind) }
+      }
     }
-    [name, count]
+    [name, count, kind_name]
       if Load.from_name(name) is some(load)
         and count.to_int() is some(threads)
-        and 1 <= threads <= 8 => time(load, threads)
+        and 1 <= threads <= 8
+        and Kind.from_name(kind_name) is some(kind) => time(load, threads, kind)
     else => {
-      Log.line("usage: bench [LOAD THREADS]")
+      Log.line("usage: bench [LOAD THREADS ordinary|turns]")
       return 2
     }
   }
