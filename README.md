@@ -22,6 +22,7 @@ fn main() {
 | Call | What it does |
 |-|-|
 | `holes.new(capacity, alignment = 1, zones = 32)` | Makes a heap of 1 to 2^56 bytes, with 1 to 64 zones. The alignment has to be a positive divisor of the capacity. |
+| `Client(takes_turns = false)` | Makes a thread's way into the heap. It's an ordinary Client unless it asks to take turns (see below), and stays that kind for life. |
 | `client.allocate(size)` | Returns the offset of a new block, or fails with `:no_room` or `:bad_size`. |
 | `client.free(offset)` | Frees any thread's block, or fails with `:not_allocated`. A second free is caught only until another block starts at that offset. |
 | `client.contention` | Counts the times that this client had to repeat work because of another: `holes_lost`, `holes_missed` and `neighbors_changed`. |
@@ -62,18 +63,27 @@ Each *zone* of addresses has a lock, and the size tags at the ends of its blocks
 
 A call looks around one lock at a time, and makes a plan. Then it takes the two to seven locks that the plan needs, checks that it still holds, and makes the whole change. If a neighbor changed in between, it starts again. So a hole that's being merged is never out of the bins for others to miss. It can still move to a bin that a search has passed, so a request is refused only after a last search that holds every bin that could serve it. steps.stet has all of this.
 
-Threads that do little but call the heap take turns, since together they'd spend most of their time fetching each other's cache lines. One runs for about 5 ms while the others wait between calls, with no zone or bin locked. **So under that load a call can be held back for 20 ms, and sometimes 50 ms.** That's with up to 16 threads on four cores, and 64 threads have waited 80 ms. Threads run side by side if they all do more than about 0.4 µs of other work for each call. One that keeps being refused doesn't keep the others waiting. turns.stet has the rules, and NOTES.md the limits.
+## Taking turns
+An ordinary Client waits only for the locks that it needs, and is never held back on purpose. But threads that do little but call the heap spend most of their time fetching each other's cache lines. If each uses `Client(takes_turns: true)`, one runs for about 5 ms while the others wait between calls, with no zone or bin locked, and they get two to four times as much done in all. **A call can then be held back for 20 ms, and sometimes 50 ms.** That's with up to 16 threads on four cores, and 64 threads have waited 80 ms.
+
+- **Ask for turns** if several threads call flat out, and only their total time matters. It gains nothing on one thread, or if they all do more than about 0.4 µs of other work for each call.
+- **Don't ask in a thread that retries when it's refused.** It can hold back the very frees that it's waiting for.
+- **Don't ask in a thread that has a frame to finish.** One wait can be longer than the frame.
+
+Both kinds can share a heap and free each other's blocks. Those that take turns wait only for one another. turns.stet has the rules, and NOTES.md the limits.
 
 ## Speed
-bench/main.stet keeps replacing some 2,000 buffers of 64 KiB to 8 MiB in a region of 4 GiB. These are its times for 20 million calls in all, on a four-core virtual machine, where they vary by about a tenth.
+bench/main.stet keeps replacing some 2,000 buffers of 64 KiB to 8 MiB in a region of 4 GiB, as in `stet build bench/main.stet -o tmp/bench && tmp/bench render 4 turns`. These are its times for 20 million calls in all. Each is the median of eight runs on a busy four-core virtual machine, where one run can take twice as long as another, so the times for one thread don't tell the kinds apart.
 
 | Threads | 1 | 2 | 4 | 8 |
 |-|-|-|-|-|
-| 83% full | 1.7 s | 3.1 s | 3.1 s | 3.2 s |
-| 93% full, with one request in 110 refused | 1.7 s | 3.0 s | 3.0 s | 3.1 s |
-| The whole program's peak memory | 1.8 MB | 2.0 MB | 2.1 MB | 2.6 MB |
+| 83% full, ordinary | 3.2 s | 9.4 s | 11.4 s | 11.8 s |
+| 83% full, taking turns | 2.7 s | 5.8 s | 5.3 s | 8.0 s |
+| 93% full, ordinary | 3.2 s | 9.4 s | 10.9 s | 11.8 s |
+| 93% full, taking turns | 3.5 s | 6.0 s | 5.8 s | 7.5 s |
+| The whole program's peak memory | 1.9 MB | 2.0 MB | 2.2 MB | 2.7 MB |
 
-A program with one thread is faster because Stet then skips its locks. With more, over half of the running thread's time goes to taking and releasing them. Waiting for turns keeps about one more core busy. The benchmark also has threads with work between their calls, a tiny heap and a million small blocks.
+At 93%, one request in 110 is refused. A program with one thread is faster because Stet then skips its locks. When several take turns, over half of the running thread's time goes to taking and releasing them, and waiting keeps about one more core busy. The benchmark also has threads with work between their calls, a tiny heap and a million small blocks.
 
 ## What's proved, and what's tested
 **Proved about the whole heap,** for every layout, any number of calls and any order of their steps (proved.stet and rules.stet):
@@ -95,13 +105,15 @@ Those proofs follow the code that threads run, down through the zones, the table
 - A split or a merge touches only shards that it has locked (locked.stet). Taking locks without deadlock is the job of Stet's runtime.
 
 **Proved about waiting for a turn:**
-- A Client waits only before the first step of every 32nd call, and only as turns.stet has just told it to. It isn't told to if no other Client has finished a batch or taken over since its own last batch. A stepping Call never waits.
+- An ordinary Client never pauses, spins or naps for a turn, whatever its calls are and whatever other Clients do. It never reports to those that take turns, so they have nothing of its to wait for. `Client()` makes one, and no call changes a Client's kind. That it takes only the locks that its steps need is only tested.
+- A Client that takes turns waits only before the first step of every 32nd call, and only as turns.stet has just told it to. It isn't told to if no other such Client has finished a batch or taken over since its own last batch. A stepping Call never waits.
 - Whatever it's told, a call waits for fewer than 510 pauses, where a nap counts as ten, and a pause is 12,000 square roots. That isn't a limit in seconds, and it leaves out the time that a nap spends asleep behind other Clients' naps.
 
 **Checked as it runs:** the last search and `blocks` touch only what they've locked, and a Client or a Call is used only with a heap of the layout that it was made for. Listing a hole twice panics too, unless its first entry is in the tree and the second would go in the rack, which only the proof rules out.
 
-**Only tested,** besides the above: that a call that runs alone gets the best hole of all (it's proved for each bin), the list from `blocks`, the contention counts, that a replay gives the run that it should, that turns are shared fairly, and that nobody goes on waiting for a Client that keeps being refused.
+**Only tested,** besides the above: that a call that runs alone gets the best hole of all (it's proved for each bin), the list from `blocks`, the contention counts, that a replay gives the run that it should, that turns are shared fairly, and that nobody goes on waiting for a Client that's refused in more than 3 of each 32 calls.
 - Every interleaving of any two calls on any heap of five bytes, and of any three on three bytes, is compared with a plain heap after each step, as are generated longer runs. A split or a merge has to change just the zones and bins whose locks it reports.
-- In test/locks.stet, a real thread holds locks while another tries each kind of step. The step has to wait for each lock that stepping reports, and for no other. A Client's call has to need no others either.
+- In test/locks.stet, a real thread holds locks while another tries each kind of step. The step has to wait for each lock that stepping reports, and for no other. An ordinary Client's 32nd call has to need no others either.
+- In test/ordinary.stet, a real thread holds the locks that are for turns, while ordinary Clients make thousands of calls. One is a loader that retries until another has freed its buffers.
 - Regions of up to 2^56 bytes, and the benchmark's, give the same offsets as a plain list of blocks. Calls that overlap in such regions are checked against it too.
-- Clients race on simulated cores, and on eight real threads in test/stress.stet.
+- Clients of each kind, and of both together, race on simulated cores, and on eight real threads in test/stress.stet.
