@@ -24,14 +24,18 @@ fn main() {
 | `holes.new(capacity, alignment = 1, zones = 32)` | Makes a heap of 1 to 2^56 bytes, with 1 to 64 zones. The alignment has to be a positive divisor of the capacity. |
 | `Client(takes_turns = false)` | Makes a thread's way into the heap. It's an ordinary Client unless it asks to take turns (see below), and stays that kind for life. |
 | `client.allocate(size)` | Returns the offset of a new block, or fails with `:no_room` or `:bad_size`. |
-| `client.free(offset)` | Frees any thread's block, or fails with `:not_allocated`. A second free is caught only until another block starts at that offset. |
-| `client.contention` | Counts the times that this client had to repeat work because of another: `holes_lost`, `holes_missed` and `neighbors_changed`. |
+| `client.free(offset)` | Frees any thread's block, or fails with `:not_allocated`. |
+| `client.contention` | Counts the times that this client had to repeat work because of another: `holes_lost`, `holes_missed` and `neighbors_changed`. Waits aren't counted. |
 | `holes.blocks()` | Lists every block and hole as of one moment. |
+
+**Never free a block twice.** A stale free is refused only until another block starts at that offset. After that it frees the new block, which may be another thread's, and those bytes can be given out again while that thread is still using them. The heap can't tell from a plain offset, so the caller has to avoid this.
+
+**The heap's own memory doesn't shrink after a peak.** Its tables keep the size that they needed for the most blocks, until the heap is dropped. That's small for thousands of buffers. But after two million blocks had come and gone, an empty heap still held about 110 MB, and `blocks` took about 0.1 s to list it, holding up splits and merges while it copied the tables.
 
 demo/main.stet is a longer example: `stet build demo/main.stet -o tmp/demo && tmp/demo`.
 
 ## Stepping
-`stepping.replay` runs the same code on one thread, in an order that you choose. Each item of the schedule says which call takes its next step, and the calls that remain then finish in turn. To decide as you go, make a `stepping.Call` for each request, and call its `step`.
+`stepping.replay` runs the same code on one thread, in an order that you choose. A step is one holding of locks. Each item of the schedule says which call takes its next step, and the calls that remain then finish in turn. To decide as you go, make a `stepping.Call` for each request, and call its `step`.
 
 ```stet
 import local/holes { Heap }

@@ -118,7 +118,8 @@ pub fn Client.allocate(edit self, size: Int) -> Size fails Refusal uses Heap {
 // Frees the block that starts at `offset`, whichever thread allocated it, and merges it with the
 // holes on either side.
 //
-// Careful: freeing an offset twice is refused only until another block starts there.
+// Careful: freeing an offset twice is refused only until another block starts there. After that it
+// frees the new block, whichever thread has it.
 pub fn Client.free(edit self, offset: Int) fails Refusal uses Heap {
   claim before Client.finish(_, first) { first == steps.start_free((old self).layout, offset) }
   claim if succeeds {
