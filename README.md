@@ -68,7 +68,7 @@ Each *zone* of addresses has a lock, and the size tags at the ends of its blocks
 A call looks around one lock at a time, and makes a plan. Then it takes the two to seven locks that the plan needs, checks that it still holds, and makes the whole change. If a neighbor changed in between, it starts again. So a hole that's being merged is never out of the bins for others to miss. It can still move to a bin that a search has passed, so a request is refused only after a last search that holds every bin that could serve it. steps.stet has all of this.
 
 ## Taking turns
-An ordinary Client waits only for the locks that it needs, and is never held back on purpose. But threads that do little but call the heap spend most of their time fetching each other's cache lines. If each uses `Client(takes_turns: true)`, one runs for about 5 ms while the others wait between calls, with no zone or bin locked, and they get two to four times as much done in all. **A call can then be held back for 20 ms, and sometimes 50 ms.** That's with up to 16 threads on four cores, and 64 threads have waited 80 ms.
+An ordinary Client waits only for the locks that it needs, and is never held back on purpose. But threads that do little but call the heap spend most of their time fetching each other's cache lines. If each uses `Client(takes_turns: true)`, one runs for about 5 ms while the others wait between calls, with no zone or bin locked, and they get more done in all: about twice as much in the table below, and three or four times in earlier runs. **A call can then be held back for 20 ms, and sometimes 50 ms.** That's with up to 16 threads on four cores, and 64 threads have waited 80 ms.
 
 - **Ask for turns** if several threads call flat out, and only their total time matters. It gains nothing on one thread, or if they all do more than about 0.4 µs of other work for each call.
 - **Don't ask in a thread that retries when it's refused.** It can hold back the very frees that it's waiting for.

@@ -89,8 +89,8 @@ internal spec fn Client.takes_turns(self) -> Bool { @pace is not none }
 // An ordinary Client waits only for the locks that its own steps need.
 //
 // Those that ask to take turns wait for one another while they do little but call the heap. They
-// get two to four times as much done in all, but a call can be held back for tens of milliseconds.
-// So don't ask in a thread that retries when it's refused, or that has a frame to finish.
+// get more done in all, but a call can be held back for tens of milliseconds. So don't ask in a
+// thread that retries when it's refused, or that has a frame to finish.
 pub fn Client.new(takes_turns: Bool = false) -> Client uses Heap {
   claim result.takes_turns() == takes_turns
 
