@@ -123,7 +123,7 @@ fn bins_that_could_fit(layout: Layout, size: Size) -> List<Size> {
 }
 
 // Whether a span's two ends are in different zones.
-inline fn crosses_zones(layout: Layout, span: Span) -> Bool {
+pub inline fn crosses_zones(layout: Layout, span: Span) -> Bool {
   layout.zone_of(span.start) != layout.zone_of(span.end)
 }
 
@@ -156,14 +156,17 @@ fn split_across_zones(layout: Layout, split: Split) -> Bool {
   )
   prove locks.keys().has(layout.bin_of(split.hole.size()))
   prove rest.is_empty() or locks.keys().has(layout.bin_of(rest.size()))
-  atomic Heap[..locks.keys()] {
-    if not Heap.remove_hole(layout.bin_of(split.hole.size()), split.hole) { return false }
-    if not rest.is_empty() { Heap.add_hole(layout.bin_of(rest.size()), rest) }
-    Heap.split(layout.zone_of(split.hole.start), split)
-    if crosses_zones(layout, split.block()) { Heap.split(layout.zone_of(split.cut), split) }
-    if crosses_zones(layout, rest) { Heap.split(layout.zone_of(rest.end), split) }
-  }
+  atomic Heap[..locks.keys()] { make_split(layout, split) }
+}
 
+// The caller holds the split's locks. Returns false, and changes nothing, if the hole is gone.
+pub inline fn make_split(layout: Layout, split: Split) -> Bool {
+  rest = split.rest()
+  if not Heap.remove_hole(layout.bin_of(split.hole.size()), split.hole) { return false }
+  if not rest.is_empty() { Heap.add_hole(layout.bin_of(rest.size()), rest) }
+  Heap.split(layout.zone_of(split.hole.start), split)
+  if crosses_zones(layout, split.block()) { Heap.split(layout.zone_of(split.cut), split) }
+  if crosses_zones(layout, rest) { Heap.split(layout.zone_of(rest.end), split) }
   true
 }
 
@@ -208,21 +211,32 @@ fn merge_across_zones(layout: Layout, merge: Merge) -> Bool {
     hole => hole.is_empty() or locks.keys().has(layout.bin_of(hole.size()))
   )
   atomic Heap[..locks.keys()] {
-    var current =
-      Heap.plan_merge(layout.zone_of(block.start), layout, block.start) else return false
-    if crosses_zones(layout, block) { current = Heap.extend(layout.zone_of(block.end), current) }
-    if current != merge { return false }
-
-    if not below.is_empty() { absorb(layout.bin_of(below.size()), below) }
-    if not above.is_empty() { absorb(layout.bin_of(above.size()), above) }
-    Heap.add_hole(layout.bin_of(merge.hole.size()), merge.hole)
-    Heap.merge(layout.zone_of(below.start), merge)
-    if crosses_zones(layout, below) { Heap.merge(layout.zone_of(below.end), merge) }
-    if crosses_zones(layout, block) { Heap.merge(layout.zone_of(block.end), merge) }
-    if crosses_zones(layout, above) { Heap.merge(layout.zone_of(above.end), merge) }
+    if not is_current(layout, merge) { return false }
+    make_merge(layout, merge)
   }
 
   true
+}
+
+// Whether the tags still call for this merge. The caller holds the zones at the ends of its block,
+// and no other is read, even if the block that now starts there ends elsewhere.
+pub inline fn is_current(layout: Layout, merge: Merge) -> Bool {
+  block = merge.block
+  var current = Heap.plan_merge(layout.zone_of(block.start), layout, block.start) else return false
+  if crosses_zones(layout, block) { current = Heap.extend(layout.zone_of(block.end), current) }
+  current == merge
+}
+
+// The caller holds the merge's locks, and has seen that the tags call for it.
+pub inline fn make_merge(layout: Layout, merge: Merge) {
+  (below, block, above) = (merge.below(), merge.block, merge.above())
+  if not below.is_empty() { absorb(layout.bin_of(below.size()), below) }
+  if not above.is_empty() { absorb(layout.bin_of(above.size()), above) }
+  Heap.add_hole(layout.bin_of(merge.hole.size()), merge.hole)
+  Heap.merge(layout.zone_of(below.start), merge)
+  if crosses_zones(layout, below) { Heap.merge(layout.zone_of(below.end), merge) }
+  if crosses_zones(layout, block) { Heap.merge(layout.zone_of(block.end), merge) }
+  if crosses_zones(layout, above) { Heap.merge(layout.zone_of(above.end), merge) }
 }
 
 // allow(slow-guard): each call's key is looked for in a list of at most seven.
