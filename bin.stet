@@ -84,11 +84,22 @@ pub inline fn Bin.best_fit(self, size: Size) -> Span? {
     best = @packing.unpack(number)
   }
 
-  if @others.is_empty() { best } else { @best_with_others(size, best) }
+  if @others.is_empty() { best } else { @best_with_others((size, 0), best) }
 }
 
-fn Bin.best_with_others(self, size: Size, rival: Span?) -> Span? {
-  entry = @others.iter().at_least((size, 0)).first() else return rival
+// Returns the next best hole after one that's here.
+pub fn Bin.next_after(self, hole: Span) -> Span? {
+  var next: Span? = none
+  if @can_pack and @rack.first_from(@packing.pack(hole.size(), hole.start) + 1) is some(number) {
+    next = @packing.unpack(number)
+  }
+
+  @best_with_others((hole.size(), hole.end), next)
+}
+
+// `floor` is the least size and start that will do.
+fn Bin.best_with_others(self, floor: (Size, Size), rival: Span?) -> Span? {
+  entry = @others.iter().at_least(floor).first() else return rival
   (hole_size, start) = entry.key
   if rival is some(hole) and (hole.size(), hole.start) < (hole_size, start) { return rival }
   Span { start, end: start + hole_size }

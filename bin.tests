@@ -32,6 +32,20 @@ test "holes that the rack has no room for are still given out in order" {
   expect bin.best_fit(1) is none
 }
 
+test "each hole leads to the next best, whether the rack has it or not" {
+  var bin = bin_from(1024)
+  holes = List.filled_by(40, i => span(2000 * i, 2000 * i + 1024 + i / 20))
+  stride = each(1, 7, 39)
+  for i in 0..40 { bin.add(holes[i * stride % 40]) }
+  for i, hole in holes { expect bin.next_after(hole) == holes.get(i + 1) }
+}
+
+test "the hole with the last start of its size leads to the first of the next size" {
+  var bin = Bin(Layout(8, 1, 1), 2)
+  for hole in [span(0, 3), span(6, 8)] { bin.add(hole) }
+  expect bin.next_after(span(6, 8)) == span(0, 3) and bin.next_after(span(0, 3)) is none
+}
+
 // The first eight holes fill a row of the rack, so the ninth goes with the others.
 test "a hole that's in the rack can't be listed again, and nor can one that it turns away" {
   sim.allow_panics(1)

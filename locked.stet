@@ -21,9 +21,11 @@ locked type AnyShard {
 AnyShard is Heap {
   fn layout(self, _key: Int) -> Layout { @shape }
   fn best_fit(self, _key: Int, _layout: Layout, _size: Size) -> Span? { @hole }
+  fn next_after(self, _key: Int, _hole: Span) -> Span? { @hole }
   fn add_hole(edit self, _key: Int, _hole: Span) {}
   fn remove_hole(edit self, _key: Int, _hole: Span) -> Bool { @agrees }
   fn list_holes(self, _key: Int) -> List<Span> { [] }
+  fn hole_at(self, _key: Int, _start: Size) -> Span? { @hole }
   fn plan_merge(self, _key: Int, _layout: Layout, _start: Size) -> Merge? { @plan }
   fn extend(self, _key: Int, _merge: Merge) -> Merge { @extended }
   fn check_and_merge(edit self, _key: Int, _merge: Merge) -> Bool { @agrees }

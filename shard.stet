@@ -77,6 +77,8 @@ internal simd fn Shard.best_fit(self, _key: Int, layout: Layout, size: Size) -> 
   @bin().best_fit(size)
 }
 
+internal fn Shard.next_after(self, _key: Int, hole: Span) -> Span? { @bin().next_after(hole) }
+
 internal simd fn Shard.add_hole(edit self, _key: Int, hole: Span) {
   spec was = old self
   spec can_add = was.is_bin_for(_key, hole) and not was.lists(hole)
@@ -100,6 +102,8 @@ internal simd fn Shard.remove_hole(edit self, _key: Int, hole: Span) -> Bool {
 }
 
 internal fn Shard.list_holes(self, _key: Int) -> List<Span> { @bin().list() }
+
+internal fn Shard.hole_at(self, _key: Int, start: Size) -> Span? { @zone().hole_at(start) }
 
 internal simd fn Shard.plan_merge(self, _key: Int, layout: Layout, start: Size) -> Merge? {
   @check_layout(layout)

@@ -66,6 +66,10 @@ pub Whole is Heap {
     @shards[@place_of(key)].best_fit(key, layout, size)
   }
 
+  fn next_after(self, key: Int, hole: Span) -> Span? {
+    @shards[@place_of(key)].next_after(key, hole)
+  }
+
   fn add_hole(edit self, key: Int, hole: Span) {
     spec was = old self
     spec can_add = was.is_bin_for(key, hole) and not was.lists(hole)
@@ -90,6 +94,8 @@ pub Whole is Heap {
 
     @shards[@place_of(key)].remove_hole(key, hole)
   }
+
+  fn hole_at(self, key: Int, start: Size) -> Span? { @shards[@place_of(key)].hole_at(key, start) }
 
   fn plan_merge(self, key: Int, layout: Layout, start: Size) -> Merge? {
     claim if @is_built() and key == @shape.zone_of(start) {

@@ -78,6 +78,12 @@ pub fn Zone.new(layout: Layout, key: Size) -> Zone {
   zone
 }
 
+// Returns the hole that starts at this address, if one does.
+pub fn Zone.hole_at(self, start: Size) -> Span? {
+  size = @seams.at(try @seams.find(start)).above.free_size()
+  if size == 0 { none } else { Span { start, end: start + size } }
+}
+
 // Plans to free the block at `start`, or returns none if no block that's in use starts there. If
 // the block ends in another zone, the plan leaves out the hole above it, which `extend` then adds.
 pub inline fn Zone.plan_merge(self, start: Size) -> Merge? {

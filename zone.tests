@@ -36,6 +36,11 @@ test "there's no plan for a hole, the middle of a block or the end of the region
   expect with_three_blocks(1, 0).plan_merge(each(48, 17, 64)) is none
 }
 
+test "a hole is found only by its start" {
+  zone = with_three_blocks(1, 0)
+  expect zone.hole_at(48) == span(48, 64) and zone.hole_at(each(32, 49, 64)) is none
+}
+
 test "a block that ends in another zone takes that zone to finish its plan" {
   partial = with_three_blocks(4, 2).plan_merge(32) else panic("the block is in use")
   expect partial.hole == span(32, 48)
