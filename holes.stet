@@ -6,7 +6,8 @@ pub module
 import ./layout { Layout }
 import ./pace { Pace }
 import ./shard { Shard }
-import ./steps { Stage }
+import ./steps { Answer, Stage }
+import ./swaps { Swap }
 
 pub type BadLayout = layout.BadLayout
 
@@ -17,6 +18,7 @@ pub locked port Heap = Shard
 // Only the steps that proved.stet covers change a zone or a bin. The rest read, or take turns.
 claim never uses Heap except [
   steps.advance,
+  Swap.advance,
   Heap.layout,
   Heap.copy_zone,
   Heap.confirm_layout,
@@ -60,13 +62,14 @@ Refusal is Shown {
   }
 }
 
-pub type Outcome = allocated(Size) | freed | refused(Refusal)
+pub type Outcome = allocated(Size) | freed | swapped(List<Size>) | refused(Refusal)
 
 // How often calls had to repeat work because another call got in between their steps.
-// - `holes_lost`: the hole that an allocation had chosen was split or merged first.
+// - `holes_lost`: a hole that an allocation or a swap had chosen was split or merged first.
 // - `holes_missed`: a hole that fit turned up behind a search, and was found by the last look that
 //   comes before a refusal.
-// - `neighbors_changed`: a free found other tags at its block's ends than it had planned for.
+// - `neighbors_changed`: a free or a swap found other tags at a block's ends than it had planned
+//   for.
 pub data Contention { holes_lost: Int = 0, holes_missed: Int = 0, neighbors_changed: Int = 0 }
 
 // One thread's way into the heap. It holds no memory of its own, so it can be dropped at any time.
@@ -141,7 +144,7 @@ spec fn is_latest(first: Stage, stage: Stage) -> Bool {
   }
 }
 
-fn Client.finish(edit self, first: Stage) -> Outcome {
+fn Client.finish(edit self, first: Stage) -> Answer {
   // Each step goes on from the last, and the last one's outcome is the call's.
   claim before steps.advance(layout, stage, _) { layout == old @layout and is_latest(first, stage) }
   claim is_latest(first, :done(result))
@@ -173,6 +176,31 @@ fn Client.finish(edit self, first: Stage) -> Outcome {
     }
 
     stage = steps.advance(@layout, stage, edit @contention)
+  }
+}
+
+// Gives back the blocks that start at `offsets`, and returns the offsets of new blocks of at least
+// these `sizes`, in the same order. It does all of that or none, and no other call sees part of it.
+//
+// The blocks that are given back count as free, so the new ones may overlap them. The largest size
+// is placed first, each in the smallest hole that then fits it, which can refuse a set that another
+// arrangement would fit.
+pub fn Client.swap(edit self, offsets: [Int], sizes: [Int]) -> List<Size> fails Refusal uses Heap {
+  var swap = Swap(@layout, offsets, sizes)
+
+  // A panic under a step's locks would end the whole program, so the heap is checked beforehand.
+  // Asking a shard of the first step's takes no lock that the swap wouldn't.
+  Heap.confirm_layout(swap.locks(@layout).first() else @layout.turns_key(), @layout)
+
+  if edit @pace is some(pace) { pace.count_call(@layout) }
+  while swap.stage is not :done(_) { swap.advance(@layout, edit @contention) }
+  match swap.stage {
+    :done(:swapped(new_offsets)) => new_offsets
+    :done(:refused(refusal)) => {
+      if edit @pace is some(pace) { pace.count_refusal() }
+      fail refusal
+    }
+    else => panic("a swap is either made or refused")
   }
 }
 

@@ -50,6 +50,26 @@ pub fn Model.free(edit self, offset: Int) -> Outcome {
   :freed
 }
 
+// What a swap that runs alone does: it frees, and then allocates the largest size that's left, or
+// the first of those that tie, again and again. A refusal leaves the model as it was.
+pub fn Model.swap(edit self, offsets: [Int], sizes: [Int]) -> Outcome {
+  if sizes.any(size => size < 1) { return :refused(:bad_size) }
+  var after = copy self
+  for offset in offsets {
+    if after.free(offset) != :freed { return :refused(:not_allocated) }
+  }
+
+  var placed = List<Size>.filled(sizes.size, 0), left = List.filled_by(sizes.size, at => at)
+  while left.find_min_by(at => (-sizes[at].ceil_div(@alignment), at)) is some(next) {
+    at = left.remove(next)
+    :allocated(offset) = after.allocate(sizes[at]) else return :refused(:no_room)
+    placed[at] = offset
+  }
+
+  self = after
+  :swapped(placed)
+}
+
 // Expects the heap to have the model's blocks, each with both of its tags in the right zones and
 // each hole in the right bin, and to have no other tags or entries.
 pub fn expect_heap_to_match(model: Model) {

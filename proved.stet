@@ -4,13 +4,13 @@
 // interleaving of any number of calls, as long as no other thread can see a step half done. That's
 // the job of the locks, which these proofs leave out.
 
-import ./holes { Client, Contention, Heap, Outcome }
+import ./holes { Client, Contention, Heap }
 import ./layout { Layout }
 import ./pace
 import ./plans { Merge, Span, Split }
 import ./rules { are_apart, is_block, is_hole, is_merged, is_sound, is_split, is_unchanged }
 import ./stepping { Request }
-import ./steps { Stage }
+import ./steps { Answer, Stage }
 import ./whole { Whole }
 
 // Starts a call for each request on a new heap, and steps them in any order.
@@ -105,7 +105,7 @@ fn step(edit heap: Whole, request: Request, stage: Stage) -> Stage {
 }
 
 // What a call's outcome has to say about the heap before its last step, and after it.
-spec fn is_right(request: Request, outcome: Outcome, was: Whole, now: Whole) -> Bool {
+spec fn is_right(request: Request, outcome: Answer, was: Whole, now: Whole) -> Bool {
   match (request, outcome) {
     (:allocate(size), :allocated(offset)) => any block: Span {
       block.start == offset

@@ -52,7 +52,7 @@ pub fn Call.new(request: Request) -> Call uses Heap {
 
 // Returns none until the call has finished.
 pub fn Call.outcome(self) -> Outcome? {
-  if @stage is :done(outcome) { outcome } else { none }
+  if @stage is :done(answer) { answer.outcome() } else { none }
 }
 
 // Takes the call's next step, or returns none if it has finished.

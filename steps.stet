@@ -5,7 +5,7 @@
 // that the plan still holds, and makes the whole change. If it doesn't hold, the call starts again.
 // So between steps the heap is always whole, and no hole is ever missing from its bin.
 
-import ./holes { Contention, Heap, Outcome }
+import ./holes { Contention, Heap, Refusal }
 import ./layout { Layout }
 import ./plans { Merge, Span, Split }
 
@@ -17,7 +17,19 @@ internal type Stage =
   | read_start(Size)
   | read_end(Merge)
   | merge(Merge)
-  | done(Outcome)
+  | done(Answer)
+
+// How an allocation or a free ends. An Outcome can hold a swap's list, and having one in a Stage
+// would make these calls 4% slower.
+internal type Answer = allocated(Size) | freed | refused(Refusal)
+
+pub fn Answer.outcome(self) -> holes.Outcome {
+  match self {
+    :allocated(offset) => :allocated(offset)
+    :freed => :freed
+    :refused(refusal) => :refused(refusal)
+  }
+}
 
 // A search for `size` bytes, which has got as far as the bin with this key.
 internal data Search { size: Size, bin: Size }

@@ -1,0 +1,212 @@
+// A swap, as a series of steps.
+//
+// Like the calls in steps.stet, it looks around one lock at a time, and makes a plan. One step then
+// locks what the plan touches, checks all of it, and only then makes every merge and split. If the
+// plan doesn't hold, the swap starts again. A look at everything at once comes before a refusal for
+// no room, and settles a swap that keeps losing.
+
+import ./holes { Contention, Heap, Outcome }
+import ./layout { Layout }
+import ./placing { Order, Plan, Survey }
+import ./plans { Merge, Span, Split }
+import ./steps
+
+const max_repeats = 3
+
+// What a swap does next. A search has the key of its bin.
+internal type Stage =
+  | read_start
+  | read_end(Merge)
+  | search(Size)
+  | commit(Plan)
+  | last_look
+  | final_try
+  | done(Outcome)
+
+internal type Swap {
+  order: Order = Order {},
+  survey: Survey = Survey(),
+  repeats: Int = 0,
+  pub readonly stage: Stage,
+}
+
+pub fn Swap.new(layout: Layout, offsets: [Int], sizes: [Int]) -> Swap {
+  if offsets.is_empty() and sizes.is_empty() { return Swap { stage: :done(:swapped([])) } }
+  order = Order(layout, offsets, sizes) catch refusal {
+    return Swap { stage: :done(:refused(refusal)) }
+  }
+
+  stage = next_stage(layout, order, Survey())
+  Swap { order, stage }
+}
+
+// Takes one step.
+pub fn Swap.advance(edit self, layout: Layout, edit contention: Contention) {
+  require @stage is not :done(_)
+
+  @stage = match @stage {
+    :read_start => {
+      start = @next_offset()
+      match Heap.plan_merge(layout.zone_of(start), layout, start) {
+        none => :done(:refused(:not_allocated))
+        some(merge) if steps.crosses_zones(layout, merge.block) => :read_end(merge)
+        some(merge) => @note_block(layout, merge)
+      }
+    }
+    :read_end(merge) => @note_block(layout, Heap.extend(layout.zone_of(merge.block.end), merge))
+    :search(bin) => {
+      atomic Heap[bin] { search(layout, @order, bin, edit @survey) }
+      next_stage(layout, @order, @survey, first_bin: bin + 1)
+    }
+    :commit(plan) => match commit(layout, @order, plan) {
+      :made => :done(:swapped(plan.offsets))
+      :neighbor_changed => {
+        contention.neighbors_changed += 1
+        @repeat(layout, none)
+      }
+      :hole_lost => {
+        contention.holes_lost += 1
+        @repeat(layout, none)
+      }
+    }
+    :last_look => match last_look(layout, @order) {
+      :refused(refusal) => :done(:refused(refusal))
+      :room(plan) => {
+        contention.holes_missed += 1
+        @repeat(layout, plan)
+      }
+    }
+    :final_try => :done(final_try(layout, @order))
+    :done(_) => panic("a call that's done has no next step")
+  }
+}
+
+// Returns the keys of the locks that `advance` takes at this stage, in order.
+pub fn Swap.locks(self, layout: Layout) -> List<Size> {
+  match @stage {
+    :read_start => [layout.zone_of(@next_offset())]
+    :read_end(merge) => [layout.zone_of(merge.block.end)]
+    :search(bin) => [bin]
+    :commit(plan) => plan.locks
+    :last_look | :final_try => every_zone_and_bin(layout)
+    :done(_) => []
+  }
+}
+
+fn Swap.next_offset(self) -> Size { @order.offsets[@survey.merges.size] }
+
+fn Swap.note_block(edit self, layout: Layout, merge: Merge) -> Stage {
+  @survey.note_block(merge)
+  next_stage(layout, @order, @survey)
+}
+
+// Counts a repeat, and returns the start of the next try, which may have its plan already.
+fn Swap.repeat(edit self, layout: Layout, take plan: Plan?) -> Stage {
+  @repeats += 1
+  @survey = Survey()
+  if @repeats == max_repeats { return :final_try }
+  if take plan is some(found) { :commit(found) } else { next_stage(layout, @order, @survey) }
+}
+
+// A swap reads each block that it offers, then searches the bins once from the bottom, and plans.
+fn next_stage(layout: Layout, order: Order, survey: Survey, first_bin: Size = 0) -> Stage {
+  if survey.merges.size < order.offsets.size { return :read_start }
+  if first_bin <= layout.last_bin() and survey.next_size(layout, order) is some(size) {
+    return :search(max(first_bin, layout.bin_of(size)))
+  }
+
+  :commit(survey.plan(layout, order) else return :last_look)
+}
+
+// Finds holes for as many of the sizes as this bin can serve. The caller holds its lock. The sizes
+// only grow, so no hole is looked at twice.
+fn search(layout: Layout, order: Order, bin: Size, edit survey: Survey) {
+  var last: Span? = none
+  while survey.next_size(layout, order) is some(size) and layout.bin_of(size) <= bin {
+    last = if last is some(hole) and hole.size() >= size {
+      Heap.next_after(bin, hole)
+    } else {
+      Heap.best_fit(bin, layout, size)
+    }
+
+    survey.note_hole(last else return)
+  }
+}
+
+type Attempt = made | neighbor_changed | hole_lost
+
+fn commit(layout: Layout, order: Order, plan: Plan) -> Attempt {
+  atomic Heap[..plan.locks] {
+    for merge in plan.merges {
+      if not steps.is_current(layout, merge) { return :neighbor_changed }
+    }
+
+    for hole in plan.holes {
+      if Heap.hole_at(layout.zone_of(hole.start), hole.start) != hole { return :hole_lost }
+    }
+
+    carry_out(layout, order, plan.offsets)
+  }
+
+  :made
+}
+
+type Verdict = room(Plan) | refused(holes.Refusal)
+
+fn last_look(layout: Layout, order: Order) -> Verdict {
+  survey = atomic Heap[..every_zone_and_bin(layout)] { survey_all(layout, order) }
+  judge(layout, order, survey)
+}
+
+fn final_try(layout: Layout, order: Order) -> Outcome {
+  atomic Heap[..every_zone_and_bin(layout)] {
+    match judge(layout, order, survey_all(layout, order)) {
+      :refused(refusal) => :refused(refusal)
+      :room(plan) => {
+        carry_out(layout, order, plan.offsets)
+        :swapped(plan.offsets)
+      }
+    }
+  }
+}
+
+fn every_zone_and_bin(layout: Layout) -> List<Size> {
+  List.filled_by(layout.last_bin() + 1, key => key)
+}
+
+// Returns none if an offset starts no block that's in use. The caller holds every zone and bin.
+fn survey_all(layout: Layout, order: Order) -> Survey? {
+  var survey = Survey()
+  for offset in order.offsets { survey.note_block(try read_merge(layout, offset)) }
+  for bin in layout.zones..=layout.last_bin() { search(layout, order, bin, edit survey) }
+  survey
+}
+
+fn judge(layout: Layout, order: Order, survey: Survey?) -> Verdict {
+  seen = survey else return :refused(:not_allocated)
+  :room(seen.plan(layout, order) else return :refused(:no_room))
+}
+
+// Makes the frees and then the allocations, one at a time. The caller holds all of their locks, and
+// knows that the plan which gave these offsets holds.
+fn carry_out(layout: Layout, order: Order, offsets: [Size]) {
+  for offset in order.offsets { free_at(layout, offset) }
+  for at in order.largest_first { allocate_at(layout, offsets[at], order.sizes[at]) }
+}
+
+fn free_at(layout: Layout, start: Size) {
+  steps.make_merge(layout, read_merge(layout, start) else panic("the block is in use"))
+}
+
+fn allocate_at(layout: Layout, start: Size, size: Int) {
+  hole = Heap.hole_at(layout.zone_of(start), start) else panic("the plan has a hole here")
+  if not steps.make_split(layout, Split(hole, size)) { panic("the hole is in its bin") }
+}
+
+// Plans to free the block at `start`, or returns none if no block that's in use starts there. The
+// caller holds the zones at both of its ends.
+fn read_merge(layout: Layout, start: Size) -> Merge? {
+  merge = try Heap.plan_merge(layout.zone_of(start), layout, start)
+  if not steps.crosses_zones(layout, merge.block) { return merge }
+  Heap.extend(layout.zone_of(merge.block.end), merge)
+}

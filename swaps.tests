@@ -1,0 +1,100 @@
+import ./holes { Block, Client }
+import ./model { Model, expect_heap_to_match }
+
+fn used(offset: Size, size: Size) -> Block { Block { offset, size, is_free: false } }
+
+fn hole(offset: Size, size: Size) -> Block { Block { offset, size, is_free: true } }
+
+// Fills the start of the heap with blocks of these sizes.
+fn arrange(sizes: [Int]) {
+  for size in sizes { _ = Client().allocate(size) }
+}
+
+with Heap = holes.new(64, alignment: 8, zones: 4) catch _ { panic("the layout is good") }
+
+test "sizes are placed largest first, and their offsets come in the order listed" {
+  var client = Client(takes_turns: each(false, true))
+  expect client.swap([], [8, 20, 3, 24]) == [48, 0, 56, 24]
+  expect client.swap([], []).is_empty()
+  expect holes.blocks() == [used(0, 24), used(24, 24), used(48, 8), used(56, 8)]
+}
+
+test "the blocks that are given back merge with each other and the hole beside them" {
+  arrange([16, 16, 16])
+  var client = Client()
+  expect client.swap([32, 16], [8, 41]) fails :no_room
+  expect holes.blocks() == [used(0, 16), used(16, 16), used(32, 16), hole(48, 16)]
+  expect client.swap([32, 16], [8, 40]) == [56, 16]
+  expect client.swap([0, 56, 16], []).is_empty()
+  expect holes.blocks() == [hole(0, 64)] and client.contention == Contention {}
+}
+
+test "a swap is refused for the first reason that applies, and changes nothing" {
+  arrange([16, 16])
+  var client = Client()
+  expect client.swap([0, 8], [100, 0]) fails :bad_size
+  expect client.swap([0, 8], [100]) fails :not_allocated
+  expect client.swap([0, 0], [8]) fails :not_allocated
+  expect client.swap([0], [1 << 62, 1 << 62, 1 << 62]) fails :no_room
+  expect client.swap([], [8, Int.max_value()]) fails :no_room
+  expect client.swap(
+    [0, each(Int.min_value(), -1, 32, 64, Int.max_value())],
+    [],
+  ) fails :not_allocated
+  expect holes.blocks() == [used(0, 16), used(16, 16), hole(32, 32)]
+  expect client.contention == Contention {}
+}
+
+test "the placing rule can refuse a set that another arrangement would fit" {
+  with Heap = holes.new(88, alignment: 8, zones: 4) {
+    arrange([48, 8])
+    var client = Client()
+    client.free(0)
+    expect client.swap([], [24, 24, 16, 16]) fails :no_room
+    expect client.swap([], [24, 24, 16]) == [56, 0, 24]
+  }
+}
+
+test "a swap's blocks are ordinary ones, which any Client can free or swap" {
+  expect Client().swap([], [16, 16]) == [0, 16]
+  Client().free(0)
+  expect Client(takes_turns: true).swap([16], [64]) == [0]
+}
+
+type Small = Int where 1 <= it <= 12
+type Wanted = Int where 0 <= it <= 12
+data Trade { picks: (u8?, u8?, u8?), stray: u8, sizes: List<Wanted> }
+
+test "swaps that run alone agree with a plain heap" (
+  eighths: Small,
+  alignment: Small,
+  zones: Small,
+  trades: List<Trade>,
+) {
+  capacity = 8 * eighths * alignment
+  var model = Model(capacity, alignment)
+  with Heap = holes.new(capacity, alignment, zones) {
+    var client = Client()
+    for trade in trades {
+      // Most of the offsets and sizes are good ones, or few swaps would be made.
+      var in_use = model.blocks().filter(block => not block.is_free), offsets = List<Int>()
+      for pick in [trade.picks.0, trade.picks.1, trade.picks.2] {
+        if pick is some(n) and not in_use.is_empty() {
+          offsets.push(in_use.remove(Int(n) % in_use.size).offset)
+        }
+      }
+
+      if trade.stray % 16 == 1 { offsets.push(Int(trade.stray) / 16) }
+      sizes =
+        trade.sizes.first_items(6).map(size => if trade.stray == 2 { size } else { 2 * size + 1 })
+      outcome: Outcome = Outcome.swapped(client.swap(offsets, sizes)) catch refusal {
+        :refused(refusal)
+      }
+
+      expect outcome == model.swap(offsets, sizes)
+      expect_heap_to_match(model)
+    }
+
+    expect client.contention == Contention {}
+  }
+}
