@@ -65,6 +65,7 @@ fn World.step_and_check(edit self, at: Size) {
     (:allocate(size), some(:allocated(offset))) => expect @model.give(offset, size)
     (:allocate(size), some(refusal)) => expect @model.allocate(size) == refusal
     (:free(offset), some(result)) => expect @model.free(offset) == result
+    (:swap(_, _), _) => panic("no swap is tried here")
   }
 
   // The model's holes never touch, so this also shows that the heap's don't.

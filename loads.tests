@@ -41,6 +41,29 @@ fn PlainHeap.free(edit self, offset: Size) {
   if at > 0 and @blocks[at - 1].is_free { @join_with_next(at - 1) }
 }
 
+fn PlainHeap.is_in_use(self, offset: Int) -> Bool {
+  @blocks.any(block => block.offset == offset and not block.is_free)
+}
+
+fn PlainHeap.largest_first(self, sizes: [Int]) -> List<Int> {
+  List.filled_by(sizes.size, at => at).sorted_by(at => (-sizes[at].ceil_div(@alignment), at))
+}
+
+fn PlainHeap.swap(edit self, offsets: [Int], sizes: [Int]) -> Outcome {
+  var after = copy self, placed = List<Size>.filled(sizes.size, 0)
+  for offset in offsets {
+    if not after.is_in_use(offset) { return :refused(:not_allocated) }
+    after.free(offset)
+  }
+
+  for at in @largest_first(sizes) {
+    placed[at] = after.allocate(sizes[at]) else return :refused(:no_room)
+  }
+
+  self = after
+  :swapped(placed)
+}
+
 fn PlainHeap.join_with_next(edit self, at: Size) {
   next = @blocks.remove(at + 1)
   @blocks[at].size += next.size
@@ -127,10 +150,16 @@ fn PlainHeap.follow(edit self, request: Request, outcome: Outcome) {
     (:allocate(size), :allocated(offset)) => @give(offset, size)
     (:allocate(size), _) => expect outcome == :refused(:no_room) and @allocate(size) is none
     (:free(offset), _) => {
-      is_in_use = @blocks.any(block => block.offset == offset and not block.is_free)
+      is_in_use = @is_in_use(offset)
       expect outcome == if is_in_use { :freed } else { :refused(:not_allocated) }
       if is_in_use { @free(offset) }
     }
+    (:swap(offsets, sizes), :swapped(placed)) => {
+      expect placed.size == sizes.size
+      for offset in offsets { @follow(:free(offset), :freed) }
+      for at in @largest_first(sizes) { @give(placed[at], sizes[at]) }
+    }
+    (:swap(offsets, sizes), _) => expect @swap(offsets, sizes) == outcome
   }
 }
 

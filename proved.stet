@@ -47,6 +47,7 @@ fn start(heap: Whole, request: Request) -> Stage {
   match request {
     :allocate(size) => steps.start_allocation(heap.shape, size)
     :free(offset) => steps.start_free(heap.shape, offset)
+    :swap(_, _) => panic("a swap has stages of its own")
   }
 }
 
@@ -261,6 +262,7 @@ fn call_without_turns(requests: [Request]) uses Heap {
     match request {
       :allocate(size) => _ = client.allocate(size) catch _ { continue }
       :free(offset) => client.free(offset) catch _ {}
+      :swap(offsets, sizes) => _ = client.swap(offsets, sizes) catch _ { continue }
     }
   }
 }

@@ -9,8 +9,10 @@ import ./holes { Contention, Heap, Outcome }
 import ./layout { Layout }
 import ./pace
 import ./steps { Stage }
+import ./swaps { Swap }
 
-pub type Request = allocate(Int) | free(Int)
+// A swap has the offsets to give back, and then the sizes wanted.
+pub type Request = allocate(Int) | free(Int) | swap(List<Int>, List<Int>)
 
 // Zones and bins are each numbered from 0, and locks are taken in this order: zones before bins,
 // and lower numbers first.
@@ -18,8 +20,22 @@ pub type Lock = zone(Int) | bin(Int)
 
 // An allocation searches one bin after another, then all of them at once if it has found nothing,
 // and splits the hole that it found. A free reads the tags at its block's start, then those at its
-// end if that's in another zone, and merges. Only a split or a merge changes the heap.
-pub type Action = search | search_all | split | read_start | read_end | merge
+// end if that's in another zone, and merges.
+//
+// A swap reads the tags of each block that it offers, searches the bins, and swaps. If it has found
+// no room, it takes a last look at the whole heap. After three repeats, it has a final try.
+//
+// Only a split, a merge, a swap or a final try changes the heap.
+pub type Action =
+  | search
+  | search_all
+  | split
+  | read_start
+  | read_end
+  | merge
+  | swap
+  | last_look
+  | final_try
 
 // `was_contended` says that the step added to its call's contention counts.
 pub data Step { action: Action, locks: List<Lock>, was_contended: Bool }
@@ -36,52 +52,84 @@ Step is Shown {
 }
 
 // A call that's paused between two steps. It holds no locks, so it's safe to drop.
-pub type Call { layout: Layout, stage: Stage, pub readonly contention: Contention = Contention {} }
+pub type Call {
+  layout: Layout,
+  progress: Progress,
+  pub readonly contention: Contention = Contention {},
+}
 
-// Returns a call that has yet to take a step. One that could never succeed on this heap, such as a
-// request for more than its capacity, is already finished.
+type Progress = single(Stage) | swap(Swap)
+
+// Returns a call that has yet to take a step. One whose outcome is plain on sight, such as an
+// allocation of more than the heap's capacity or a swap of two empty lists, is already finished.
 pub fn Call.new(request: Request) -> Call uses Heap {
   layout = Heap.layout(0)
-  stage = match request {
-    :allocate(size) => steps.start_allocation(layout, size)
-    :free(offset) => steps.start_free(layout, offset)
+  progress: Progress = match request {
+    :allocate(size) => :single(steps.start_allocation(layout, size))
+    :free(offset) => :single(steps.start_free(layout, offset))
+    :swap(offsets, sizes) => :swap(Swap(layout, offsets, sizes))
   }
 
-  Call { layout, stage }
+  Call { layout, progress }
 }
 
 // Returns none until the call has finished.
 pub fn Call.outcome(self) -> Outcome? {
-  if @stage is :done(answer) { answer.outcome() } else { none }
+  match @progress {
+    :single(stage) => if stage is :done(answer) { answer.outcome() } else { none }
+    :swap(swap) => if swap.stage is :done(outcome) { outcome } else { none }
+  }
 }
 
 // Takes the call's next step, or returns none if it has finished.
 pub fn Call.step(edit self) -> Step? uses Heap {
   // A step never waits for a turn, and is one of those that a Client takes.
   claim never uses pace.Spinner.take_root
-  claim never uses Heap except [Heap.layout, steps.advance]
-  claim steps.advance.calls.size <= 1
+  claim never uses Heap except [Heap.layout, steps.advance, Swap.advance]
+  claim steps.advance.calls.size + Swap.advance.calls.size <= 1
+
+  keys = match @progress {
+    :single(stage) => steps.locks_for(@layout, stage)
+    :swap(swap) => swap.locks(@layout)
+  }
 
   // Any shard knows the layout. Asking one of the step's own takes no lock that isn't reported.
-  keys = steps.locks_for(@layout, @stage)
   if Heap.layout(keys.first() else 0) != @layout {
     panic("a Call is used only with the heap that it was made for")
   }
 
-  action: Action = match @stage {
-    :search(_) => :search
-    :search_all(_) => :search_all
-    :split(_) => :split
-    :read_start(_) => :read_start
-    :read_end(_) => :read_end
-    :merge(_) => :merge
-    :done(_) => return none
-  }
-
+  action = try @progress.next_action()
   locks = keys.map(key => lock_with(@layout, key))
   before = @contention
-  @stage = steps.advance(@layout, @stage, edit @contention)
+  match edit @progress {
+    :single(stage) => stage = steps.advance(@layout, stage, edit @contention)
+    :swap(swap) => swap.advance(@layout, edit @contention)
+  }
+
   Step { action, locks, was_contended: @contention != before }
+}
+
+fn Progress.next_action(self) -> Action? {
+  match self {
+    :single(stage) => match stage {
+      :search(_) => :search
+      :search_all(_) => :search_all
+      :split(_) => :split
+      :read_start(_) => :read_start
+      :read_end(_) => :read_end
+      :merge(_) => :merge
+      :done(_) => none
+    }
+    :swap(swap) => match swap.stage {
+      :read_start => :read_start
+      :read_end(_) => :read_end
+      :search(_) => :search
+      :commit(_) => :swap
+      :last_look => :last_look
+      :final_try => :final_try
+      :done(_) => none
+    }
+  }
 }
 
 fn lock_with(layout: Layout, key: Size) -> Lock {

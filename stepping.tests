@@ -87,3 +87,90 @@ test "a call from a heap of another shape is stopped" {
     call.step()
   }) fails tasks.StopReport { .. }
 }
+
+test "a swap inside one zone locks no other" {
+  with Heap = holes.new(1024, alignment: 8, zones: 4) {
+    arrange(List.filled(64, 16), [])
+    run = replay([:swap([16, 32], [8, 24])], [])
+    expect run.outcomes == [:swapped([40, 16])]
+    expect run.turns.all(turn => turn.step.locks.all(lock => lock is :zone(0) | :bin(_)))
+    expect transcript(run).last() == "0: swap [zone 0, bin 0, bin 1, bin 2]"
+  }
+}
+
+test "a swap whose block has a new neighbor reads it again" {
+  arrange([16, 16, 32], [])
+  run = replay([:swap([0], [8]), :free(16)], [0, 0, 0, 0, 0, 0, 1, 1, 1, 0])
+  expect transcript(run)[9..] == [
+    "0: swap [zone 0, zone 1, bin 0, bin 1] (contended)",
+    "0: read_start [zone 0]",
+    "0: read_end [zone 1]",
+    "0: search [bin 0]",
+    "0: search [bin 1]",
+    "0: search [bin 2]",
+    "0: search [bin 3]",
+    "0: swap [zone 0, zone 1, zone 2, bin 1, bin 2]",
+  ]
+
+  expect run.outcomes == [:swapped([0]), :freed]
+  expect run.contention == [Contention { neighbors_changed: 1 }, Contention {}]
+}
+
+test "a swap whose last look finds room makes the change under its own locks" {
+  arrange([16, 48], [])
+  run = replay([:swap([], [16]), :free(0)], [0, 0, 0, 1, 1, 1])
+  expect transcript(run)[6..] == [
+    "0: last_look [zone 0, zone 1, zone 2, zone 3, bin 0, bin 1, bin 2, bin 3] (contended)",
+    "0: swap [zone 0, zone 1, bin 1]",
+  ]
+
+  expect run.outcomes == [:swapped([0]), :freed]
+  expect run.contention == [Contention { holes_missed: 1 }, Contention {}]
+}
+
+// Has a swap lose its hole three times, which leaves 24 more bytes in use.
+fn lose_three_times(request: Request) -> Call {
+  var call = Call(request)
+  for lost in 1..=3 {
+    while call.progress.next_action() != :swap { expect call.step() is not none }
+    _ = Client().allocate(8)
+    expect call.step()?.was_contended == true and call.contention == Contention { holes_lost: lost }
+  }
+
+  call
+}
+
+test "a swap that has counted three is settled by its next step" {
+  arrange([16, 8], [])
+  var call = lose_three_times(:swap([0], [8, 16]))
+  (rival, outcome) = each(
+    (Request.allocate(0), Outcome.swapped([48, 0])),
+    (:allocate(16), :refused(:no_room)),
+    (:free(0), :refused(:not_allocated)),
+  )
+
+  _ = replay([rival], [])
+  before = holes.blocks()
+  expect "{call.step() else panic("the swap has a step left")}"
+    == "final_try [zone 0, zone 1, zone 2, zone 3, bin 0, bin 1, bin 2, bin 3]"
+  expect call.outcome() == outcome and call.contention == Contention { holes_lost: 3 }
+  expect (holes.blocks() == before) == (outcome is :refused(_))
+}
+
+test "a swap of nothing, or one whose lists are wrong on sight, has no steps" {
+  run = replay([:swap([], []), :swap([0], [0]), :swap([0, 0], [8])], [])
+  expect run.outcomes == [:swapped([]), :refused(:bad_size), :refused(:not_allocated)]
+  expect run.turns.is_empty()
+}
+
+test "a swap that's dropped before its last step has changed nothing" {
+  arrange([16, 16], [])
+  before = holes.blocks()
+  var call = Call(:swap([16, 0], [40, 8]))
+  while call.outcome() is none {
+    expect holes.blocks() == before
+    _ = call.step()
+  }
+
+  expect call.outcome() == :swapped([0, 40])
+}

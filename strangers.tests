@@ -21,10 +21,10 @@ fn Shape.each_other(self) -> Shape {
   )
 }
 
-// Tries both kinds of request on each side of this heap's limits.
+// Tries each kind of request on each side of this heap's limits.
 fn Shape.each_request(self) -> Request {
   number = each(-1, 0, 1, @capacity(), @capacity() + 1)
-  each(Request.allocate(number), Request.free(number))
+  each(Request.allocate(number), :free(number), :swap([number], [1]), :swap([], [number]))
 }
 
 test "a Client on another heap gives no answer and changes nothing" (home: Shape, pairs: Pairs) {
@@ -44,6 +44,7 @@ test "a Client on another heap gives no answer and changes nothing" (home: Shape
       match request {
         :allocate(size) => _ = client.allocate(size) catch _ { 0 }
         :free(offset) => client.free(offset) catch _ {}
+        :swap(offsets, sizes) => _ = client.swap(offsets, sizes) catch _ { [] }
       }
     }) fails tasks.StopReport { .. }
 

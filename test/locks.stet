@@ -121,6 +121,7 @@ fn try_beside(scene: Scene, work: Work, keys: [Int], length: Duration) -> Bool? 
         (:step(_), _) => _ = call.step()
         (_, :allocate(size)) => _ = client.allocate(size) catch :no_room { 0 }
         (_, :free(offset)) => client.free(offset)
+        (_, :swap(offsets, sizes)) => _ = client.swap(offsets, sizes) catch :no_room { [] }
       }
 
       Times.note_work(Period { from, to: Clock.monotonic() })
