@@ -1,9 +1,9 @@
 // Tries the ways in which calls can interleave, and checks every rule after each step.
 
-import ./holes { Block, Client, Heap }
+import ./holes { Block, Client, Heap, Outcome }
 import ./model { Model, expect_heap_to_match }
 import ./plans { Span }
-import ./stepping { Call, Lock, Request }
+import ./stepping { Call, Lock, Request, Step }
 import ./seams { Seam }
 
 // Some calls in progress, and the plain heap that the finished ones have left.
@@ -51,13 +51,22 @@ fn rank(lock: Lock) -> (Int, Int) {
 
 fn World.step_and_check(edit self, at: Size) {
   before = contents_by_lock()
+  repeats_before = repeats_of(@calls[at])
   step = @calls[at].step() else panic("the call hasn't finished")
   changed = contents_by_lock().filter(part => not before.has(part)).map(part => part.0)
   outcome = @calls[at].outcome()
 
   // Locks are taken in order, and a change takes just those of what it changes.
   expect every i in 1..step.locks.size { rank(step.locks[i - 1]) < rank(step.locks[i]) }
-  expect changed == if outcome is some(:allocated(_) | :freed) { step.locks } else { [] }
+  if outcome is some(:swapped(_)) {
+    // A swap can leave a zone or a bin as it found it.
+    expect changed.all(lock => step.locks.has(lock))
+  } else {
+    expect changed == if outcome is some(:allocated(_) | :freed) { step.locks } else { [] }
+  }
+
+  if @requests[at] is :swap(_, _) { check_swap_step(step, outcome, repeats_before) }
+  expect repeats_of(@calls[at]) == repeats_before + Int(step.was_contended)
 
   // The call's result is right for the heap as it is at the call's last step.
   match (@requests[at], outcome) {
@@ -65,7 +74,18 @@ fn World.step_and_check(edit self, at: Size) {
     (:allocate(size), some(:allocated(offset))) => expect @model.give(offset, size)
     (:allocate(size), some(refusal)) => expect @model.allocate(size) == refusal
     (:free(offset), some(result)) => expect @model.free(offset) == result
-    (:swap(_, _), _) => panic("no swap is tried here")
+    (:swap(offsets, sizes), some(:swapped(placed))) => {
+      // One that has had the heap to itself gets just the rule's offsets.
+      if step.action is :final_try
+          or not @calls.any(call => call != @calls[at] and has_succeeded(call)) {
+        var alone = copy @model
+        expect alone.swap(offsets, sizes) == :swapped(placed)
+      }
+
+      locks = follow_swap(edit @model, offsets, sizes, placed)
+      expect step.action is :final_try or Set.of(step.locks) == locks
+    }
+    (:swap(offsets, sizes), some(refusal)) => expect @model.swap(offsets, sizes) == refusal
   }
 
   // The model's holes never touch, so this also shows that the heap's don't.
@@ -73,20 +93,75 @@ fn World.step_and_check(edit self, at: Size) {
 
   // A call only repeats work because another has succeeded, so calls can't hold each other up
   // forever.
-  counts = @calls[at].contention
-  successes = @calls.count(call => call.outcome() is some(:allocated(_) | :freed))
-  expect counts.holes_lost + counts.holes_missed + counts.neighbors_changed <= successes
+  expect repeats_of(@calls[at]) <= @calls.count(has_succeeded)
 }
 
-// Visits every state that the calls can reach, and takes every step from it.
+fn has_succeeded(call: Call) -> Bool {
+  call.outcome() is some(:allocated(_) | :freed | :swapped(_))
+}
+
+fn repeats_of(call: Call) -> Int {
+  call.contention.holes_lost + call.contention.holes_missed + call.contention.neighbors_changed
+}
+
+fn check_swap_step(step: Step, outcome: Outcome?, repeats_before: Int) {
+  expect (step.action is :final_try) == (repeats_before == 3)
+  match step.action {
+    :final_try => expect outcome is not none and not step.was_contended
+    :last_look => expect outcome is some(:refused(_)) or (outcome is none and step.was_contended)
+    :swap => expect outcome is some(:swapped(_)) or (outcome is none and step.was_contended)
+    else => expect step.locks.size == 1 and not step.was_contended
+  }
+}
+
+// Makes a swap's frees and allocations one at a time, and returns the locks that those would take.
+fn follow_swap(edit model: Model, offsets: [Int], sizes: [Int], placed: [Size]) -> Set<Lock> {
+  expect placed.size == sizes.size
+  var locks = Set<Lock>()
+  for offset in offsets {
+    before = model.blocks()
+    expect model.free(offset) == :freed
+    locks.extend(locks_to_change(before, model.blocks()))
+  }
+
+  for at in List
+      .filled_by(sizes.size, at => at)
+      .sorted_by(at => -sizes[at].ceil_div(Heap.layout(0).alignment)) {
+    before = model.blocks()
+    expect before.any(block => block.is_free and block.offset == placed[at])
+    expect model.give(placed[at], sizes[at])
+    locks.extend(locks_to_change(before, model.blocks()))
+  }
+
+  locks
+}
+
+// Those are the zones at the ends of each block or hole that comes or goes, and each hole's bin.
+fn locks_to_change(before: [Block], after: [Block]) -> List<Lock> {
+  layout = Heap.layout(0)
+  (before + after).filter(block => before.has(block) != after.has(block)).flat_map(block => {
+    var locks: List<Lock> = [
+      :zone(layout.zone_of(block.offset)),
+      :zone(layout.zone_of(block.offset + block.size)),
+    ]
+    if block.is_free { locks.push(:bin(layout.bin_of(block.size) - layout.zones)) }
+    locks
+  })
+}
+
 fn explore(picture: Str, zones: Int, requests: [Request]) {
-  calls = with Heap = holes.new(picture.size, zones: zones) { requests.map(r => Call(r)) }
-  var seen: List<World> = [World { model: drawn(picture), requests, calls }], next = 0
+  _ = worlds_from(drawn(picture), zones, requests)
+}
+
+// Visits every state that the calls can reach, takes every step from it, and returns those states.
+fn worlds_from(model: Model, zones: Int, requests: [Request]) -> List<World> {
+  calls = with Heap = model.empty_heap(zones) { requests.map(r => Call(r)) }
+  var seen: List<World> = [World { model, requests, calls }], next = 0
   while next < seen.size {
     for at in 0..requests.size {
       if seen[next].calls[at].outcome() is not none { continue }
       var world = copy seen[next]
-      with Heap = holes.new(picture.size, zones: zones) {
+      with Heap = model.empty_heap(zones) {
         arrange(world.model)
         world.step_and_check(at)
       }
@@ -96,6 +171,8 @@ fn explore(picture: Str, zones: Int, requests: [Request]) {
 
     next += 1
   }
+
+  seen
 }
 
 // Returns a picture of each way to divide this many bytes among blocks and holes.
@@ -157,6 +234,98 @@ test "three allocations share a hole with just enough room" {
 
 test "a block is freed twice while its offset is given out again" {
   explore("aa.b", each(1, 4), [:free(0), :free(0), :allocate(each(1, 2, 3))])
+}
+
+// Returns swaps of up to two offsets, in either order, for up to two sizes.
+fn every_swap(offsets: [Int], capacity: Size) -> List<Request> {
+  var given: List<List<Int>> = [[]], wanted: List<List<Int>> = [[]]
+  for first in offsets {
+    given.push([first])
+    for second in offsets {
+      if second != first { given.push([first, second]) }
+    }
+  }
+
+  for first in 1..=capacity {
+    wanted.push([first])
+    for second in first..=capacity - first { wanted.push([first, second]) }
+  }
+
+  given.flat_map(some_offsets => wanted.map(sizes => Request.swap(some_offsets, sizes)))
+}
+
+fn starts_in(picture: Str) -> List<Int> { drawn(picture).blocks().map(block => Int(block.offset)) }
+
+test "every interleaving of a swap with an allocation or a free, on every heap of four bytes" {
+  set_time_limit(120s)
+  for picture in every_picture(4) {
+    for swap in every_swap(starts_in(picture), 4) {
+      for other in every_request(4) { explore(picture, 3, [swap, other]) }
+    }
+  }
+}
+
+test "every interleaving of two swaps, on every heap of three bytes" {
+  set_time_limit(120s)
+  for picture in every_picture(3) {
+    swaps = every_swap(starts_in(picture), 3)
+    for i, first in swaps {
+      for second in swaps[i..] { explore(picture, 3, [first, second]) }
+    }
+  }
+}
+
+test "a swap loses to three others, in every way that it can" {
+  set_time_limit(120s)
+  worlds = worlds_from(drawn("ab.c"), 1, [:swap([1], [1, 1]), :free(0), :allocate(1), :free(3)])
+  expect worlds.any(world => repeats_of(world.calls[0]) == 3)
+}
+
+// Returns each state that a heap of 64 bytes can reach, from these blocks at its start.
+fn worlds_of_64(sizes: [Int], requests: [Request]) -> List<World> {
+  var model = Model(64, 8)
+  for size in sizes { _ = model.allocate(size) }
+  worlds_from(model, 4, requests)
+}
+
+// Returns each way in which the calls can all end.
+fn endings(worlds: [World]) -> Set<List<Outcome>> {
+  outcomes = worlds.map(world => world.calls.filter_map(call => call.outcome()))
+  Set.of(outcomes.filter(ending => ending.size == worlds[0].calls.size))
+}
+
+test "of two swaps that can't both fit, one gets its whole set and the other nothing" {
+  worlds = worlds_of_64([], [:swap([], [24, 16]), :swap([], [24, 16])])
+  expect endings(worlds) == Set<List<Outcome>>.of([
+    [:swapped([0, 24]), :refused(:no_room)],
+    [:refused(:no_room), :swapped([0, 24])],
+  ])
+
+  expect worlds.all(world => world.model.blocks().count(block => not block.is_free) is 0 | 2)
+}
+
+test "a swap that can't fit never gets an allocation refused" {
+  expect endings(worlds_of_64([], [:swap([], [32, 40]), :allocate(40)]))
+    == Set<List<Outcome>>.of([[:refused(:no_room), :allocated(0)]])
+}
+
+test "an allocation can't get in between a swap's giving and taking" {
+  expect endings(worlds_of_64([32, 32], [:swap([0], [32]), :allocate(8)]))
+    == Set<List<Outcome>>.of([[:swapped([0]), :refused(:no_room)]])
+}
+
+test "of a swap and a free that give back the same block, just one succeeds" {
+  worlds = worlds_of_64([32, 32], [:swap([0, 32], [64]), :free(32)])
+  expect endings(worlds) == Set<List<Outcome>>.of([
+    [:swapped([0]), :refused(:not_allocated)],
+    [:refused(:not_allocated), :freed],
+  ])
+
+  for world in worlds {
+    if world.calls[1].outcome() == :freed {
+      expect world.model.blocks()[0] == Block { offset: 0, size: 32, is_free: false }
+    }
+  }
 }
 
 type Small = Int where 0 <= it <= 11

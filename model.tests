@@ -1,6 +1,7 @@
 // A plain heap to compare the real one with, and a check of the real one's insides.
 
 import ./holes { Block, Heap, Outcome }
+import ./shard { Shard }
 
 // Says, for each byte, the offset of the block that has it. Holes aren't stored, so there's nothing
 // to split or merge.
@@ -8,6 +9,10 @@ pub type Model { alignment: Int, owners: List<Int?> }
 
 pub fn Model.new(capacity: Size, alignment: Int) -> Model {
   Model { alignment, owners: List<Int?>.filled(capacity, none) }
+}
+
+pub fn Model.empty_heap(self, zones: Int) -> List<Shard> {
+  holes.new(@owners.size, @alignment, zones)
 }
 
 pub fn Model.blocks(self) -> List<Block> {
