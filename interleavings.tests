@@ -329,7 +329,7 @@ test "of a swap and a free that give back the same block, just one succeeds" {
 }
 
 type Small = Int where 0 <= it <= 11
-type Event = allocate(Small) | free(Small) | step(Small, Small)
+type Event = allocate(Small) | free(Small) | swap(List<Small>, List<Small>) | step(Small, Small)
 
 test "long runs with many calls in progress" (zones: Small, events: List<Event>) {
   var world = World { model: drawn("aab.ccc..d......"), requests: [], calls: [] }
@@ -338,8 +338,13 @@ test "long runs with many calls in progress" (zones: Small, events: List<Event>)
     for event in events {
       match event {
         :allocate(size) => world.start(:allocate(size + 1))
-        :free(pick) =>
-          world.start(:free(world.model.blocks()[pick % world.model.blocks().size].offset))
+        :free(pick) => world.start(:free(world.offset_of(pick)))
+        :swap(picks, sizes) => world.start(
+          :swap(
+            picks.first_items(2).map(pick => world.offset_of(pick)),
+            sizes.first_items(3).map(size => size % 4 + 1),
+          )
+        )
         :step(pick, times) => for _ in 0..=times % 3 { _ = world.step_one(pick) }
       }
     }
@@ -348,6 +353,8 @@ test "long runs with many calls in progress" (zones: Small, events: List<Event>)
     while world.step_one(turn) { turn += 1 }
   }
 }
+
+fn World.offset_of(self, pick: Size) -> Int { @model.blocks()[pick % @model.blocks().size].offset }
 
 fn World.start(edit self, request: Request) {
   @requests.push(request)

@@ -144,6 +144,32 @@ test "generated regions of any scale get the plain heap's offsets" (seed: u32) {
   compare(load, seed, (edit rng) => min(spread_size(edit rng, smallest, doublings), load.capacity))
 }
 
+// Draws up to `most` of the blocks in use, with none twice.
+fn PlainHeap.any_offsets(self, edit rng: random.Rng, most: Size) -> List<Int> {
+  var offsets = @blocks.filter(block => not block.is_free).map(block => Int(block.offset))
+  rng.shuffle(edit offsets)
+  copy offsets.first_items(rng.below(most + 1))
+}
+
+// With one doubling and a large alignment, many sizes and holes tie.
+test "swaps of many blocks, in a region of any scale, get the plain heap's offsets" (seed: u32) {
+  set_time_limit(120s)
+  doublings = 1 + Sim.below(10)
+  (load, smallest) = any_load(doublings)
+  whole = Block { offset: 0, size: load.capacity, is_free: true }
+  var plain = PlainHeap { alignment: load.alignment, blocks: [whole] }, rng = random.new(seed)
+  with Heap = holes.new(load.capacity, load.alignment, load.zones) {
+    for _ in 0..30 {
+      offsets = plain.any_offsets(edit rng, load.buffers / 3 + 1)
+      count = rng.below(load.buffers / 2 + 2)
+      sizes = List<Int>.filled_by(count, _ => spread_size(edit rng, smallest, doublings))
+      run = stepping.replay([:swap(offsets, sizes)], [])
+      expect run.outcomes == [plain.swap(offsets, sizes)] and holes.blocks() == plain.blocks
+      expect run.turns.all(turn => not turn.step.was_contended)
+    }
+  }
+}
+
 // Expects an outcome to be right for the heap as it is at the call's last step, and applies it.
 fn PlainHeap.follow(edit self, request: Request, outcome: Outcome) {
   match (request, outcome) {
@@ -171,12 +197,16 @@ test "calls that overlap in a region of any scale get right answers" (seed: u32)
   (load, smallest) = any_load(doublings)
   whole = Block { offset: 0, size: load.capacity, is_free: true }
   var plain = PlainHeap { alignment: load.alignment, blocks: [whole] }
+  has_swaps = each(false, true)
   var rng = random.new(seed), calls = List<(Request, Call)?>.filled(8, none)
   with Heap = holes.new(load.capacity, load.alignment, load.zones) {
     for _ in 0..20 * load.rounds {
       edit slot = calls[rng.below(1 + rng.below(calls.size))]
       var (request, call) = slot.take() else {
-        request: Request = if rng.below(2 * load.buffers) < plain.blocks.size {
+        request: Request = if has_swaps and rng.below(3) == 0 {
+          sizes = List<Int>.filled_by(rng.below(6), _ => spread_size(edit rng, smallest, doublings))
+          :swap(plain.any_offsets(edit rng, 4), sizes)
+        } else if rng.below(2 * load.buffers) < plain.blocks.size {
           :free(plain.blocks[rng.below(plain.blocks.size)].offset)
         } else {
           :allocate(spread_size(edit rng, smallest, doublings))

@@ -21,6 +21,15 @@ test "a Client that's alone reports every 32nd call, and never waits" {
   expect Heap.ask_again never called and Heap.nap never called
 }
 
+test "for taking turns, a swap of any size is one call" {
+  var client = Client(takes_turns: true), held = List<Size>()
+  count = each(0, 40)
+  for _ in 0..31 { held = client.swap(held, List.filled(count, 1)) }
+  expect Heap.report never called
+  _ = client.swap(held, [])
+  expect Heap.report.calls.size == 1
+}
+
 test "a Client waits one pause for another that has stopped, and is then alone" {
   var first = Client(takes_turns: true), second = Client(takes_turns: true)
   make_calls(edit first, 32)
@@ -92,7 +101,7 @@ test "a free isn't held back by a Client that keeps asking for the room that it 
   }) is none
 }
 
-type Failure = no_room | too_large | bad_size | not_allocated
+type Failure = no_room | too_large | bad_size | not_allocated | no_room_for_set | bad_set
 type Held = Int where 0 <= it <= 3
 type Tries = Int where 0 <= it <= 1000
 
@@ -104,6 +113,8 @@ fn try_in_vain(edit client: Client, held: Int, failure: Failure) {
     :too_large => expect client.allocate(65) fails :no_room
     :bad_size => expect client.allocate(0) fails :bad_size
     :not_allocated => expect client.free(63) fails :not_allocated
+    :no_room_for_set => expect client.swap([], [32, 32]) fails :no_room
+    :bad_set => expect client.swap([], [1, 0]) fails :bad_size
   }
 
   for offset in offsets { client.free(offset) }

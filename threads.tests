@@ -109,3 +109,47 @@ test "threads of both kinds free each other's blocks, and only those that asked 
     expect_heap_to_match(Model(16, 1))
   }
 }
+
+test "no listing of the blocks, and no allocation, sees part of a swap" {
+  with Heap = holes.new(8, zones: 4) {
+    var setup = Client()
+    expect setup.swap([], [4, 4]) == [0, 4]
+    _ = simulate(only: [], () => cores.map([0, 1, 2], thread => match thread {
+      0 => expect Client().swap([0, 4], [1, 5, 2]) == [7, 0, 5]
+      1 => expect Client().allocate(1) fails :no_room
+      else => {
+        blocks = holes.blocks()
+        expect blocks.map(block => block.size) is [4, 4] | [5, 2, 1]
+        expect blocks.all(block => not block.is_free)
+      }
+    }))
+  }
+}
+
+// Each thread asks for just what it gives back, so a refusal could only come from a lost race.
+test "threads that keep swapping in a tight region are never refused, or count more than three" {
+  set_time_limit(120s)
+  with Heap = holes.new(14, zones: each(1, 4)) {
+    sets = List.filled_by(3, _ => Client().swap([], [2, 2]))
+    held = simulate(only: [], () => cores.map(sets, first => {
+      var client = Client(), mine = copy first
+      for _ in 0..6 {
+        before = repeats_of(client)
+        mine = client.swap(mine, [2, 2])
+        expect repeats_of(client) - before <= 3
+      }
+
+      mine
+    }))
+
+    var model = Model(14, 1)
+    for offset in held.flat_map(offsets => offsets) { expect model.give(offset, 2) }
+    expect_heap_to_match(model)
+  }
+}
+
+fn repeats_of(client: Client) -> Int {
+  client.contention.holes_lost
+    + client.contention.holes_missed
+    + client.contention.neighbors_changed
+}
