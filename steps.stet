@@ -157,7 +157,6 @@ inline fn commit_split(layout: Layout, split: Split) -> Bool {
   true
 }
 
-// allow(slow-guard): each call's key is looked for in a list of at most seven.
 fn split_across_zones(layout: Layout, split: Split) -> Bool {
   locks = split.locks(layout)
   rest = split.rest()
@@ -172,6 +171,7 @@ fn split_across_zones(layout: Layout, split: Split) -> Bool {
 }
 
 // The caller holds the split's locks. Returns false, and changes nothing, if the hole is gone.
+// allow(slow-guard): each call's key is looked for among those held, which are 121 at most.
 pub inline fn make_split(layout: Layout, split: Split) -> Bool {
   rest = split.rest()
   if not Heap.remove_hole(layout.bin_of(split.hole.size()), split.hole) { return false }
@@ -210,7 +210,6 @@ inline fn commit_merge(layout: Layout, merge: Merge) -> Bool {
   true
 }
 
-// allow(slow-guard): each call's key is looked for in a list of at most seven.
 fn merge_across_zones(layout: Layout, merge: Merge) -> Bool {
   locks = merge.locks(layout)
   (below, block, above) = (merge.below(), merge.block, merge.above())
@@ -240,6 +239,7 @@ pub inline fn is_current(layout: Layout, merge: Merge) -> Bool {
 }
 
 // The caller holds the merge's locks, and has seen that the tags call for it.
+// allow(slow-guard): each call's key is looked for among those held, which are 121 at most.
 pub inline fn make_merge(layout: Layout, merge: Merge) {
   (below, block, above) = (merge.below(), merge.block, merge.above())
   if not below.is_empty() { absorb(layout.bin_of(below.size()), below) }
@@ -251,7 +251,7 @@ pub inline fn make_merge(layout: Layout, merge: Merge) {
   if crosses_zones(layout, above) { Heap.merge(layout.zone_of(above.end), merge) }
 }
 
-// allow(slow-guard): each call's key is looked for in a list of at most seven.
+// allow(slow-guard): each call's key is looked for among those held, which are 121 at most.
 inline fn absorb(bin: Size, neighbor: Span) {
   if not Heap.remove_hole(bin, neighbor) { hole_is_missing() }
 }

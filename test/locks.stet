@@ -58,6 +58,13 @@ fn scenes() -> List<Scene> {
     for (hole, size) in [(1, 1), (10, 10), (10, 1), (10, 7), (10, 11), (60, 35), (60, 61)] {
       found.push(Scene { sizes: [start, hole], freed: [1], request: :allocate(size) })
     }
+
+    // Swaps that reuse their own bytes, take another hole, and find no room.
+    sets: List<List<Int>> = [[3, 9], [20], [40]]
+    for wanted in sets {
+      request = Request.swap([start + 2], wanted)
+      found.push(Scene { sizes: [start, 2, 10, 4, 1, 24], freed: [1, 3, 5], request })
+    }
   }
 
   found

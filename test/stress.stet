@@ -27,8 +27,24 @@ fn Ledger.pass(edit self, offset: Size, size: Size, from: Int?, to: Int?) {
   }
 }
 
+// Swaps some of the blocks that a thread holds for as many others.
+fn swap_some(
+  edit client: Client,
+  thread: Int,
+  edit rng: random.Rng,
+  edit held: List<(Size, Size)>,
+) {
+  given = held.split_off(rng.below(held.size))
+  for (offset, size) in given { Owners.pass(offset, size, thread, none) }
+  sizes = given.map(_ => rng.between(1, max_size))
+  for at, offset in client.swap(given.map(block => block.0), sizes) {
+    Owners.pass(offset, sizes[at], none, thread)
+    held.push((offset, sizes[at]))
+  }
+}
+
 // Allocates and frees at random, and ends with `max_held` blocks in use.
-fn churn(edit client: Client, thread: Int) {
+fn churn(edit client: Client, thread: Int, has_swaps: Bool) {
   var rng = random.stream(1, thread), held = List<(Size, Size)>()
   for _ in 0..rounds {
     if held.size == max_held {
@@ -41,6 +57,7 @@ fn churn(edit client: Client, thread: Int) {
     offset = client.allocate(size)
     Owners.pass(offset, size, none, thread)
     held.push((offset, size))
+    if has_swaps and rng.below(4) == 0 { swap_some(edit client, thread, edit rng, edit held) }
   }
 }
 
@@ -49,11 +66,11 @@ fn check(is_true: Bool, rule: Str) {
 }
 
 // Ordinary Clients race, while those that take turns seldom overlap with one another.
-fn crowded_heap(zones: Int, turn_takers: Int) {
+fn crowded_heap(zones: Int, turn_takers: Int, has_swaps: Bool) {
   with Heap = holes.new(capacity, zones: zones), Owners = Ledger {} {
     cores.each(threads, thread => {
       var client = Client(takes_turns: thread < turn_takers)
-      churn(edit client, thread)
+      churn(edit client, thread, has_swaps)
       Console.print("{zones} zones, thread {thread}: {client.contention}")
     })
 
@@ -97,7 +114,10 @@ fn largest_heap(turn_takers: Int) {
 
 fn main() {
   for turn_takers in [0, threads / 2, threads] {
-    for zones in [1, 5, 64] { crowded_heap(zones, turn_takers) }
+    for zones in [1, 5, 64] {
+      for has_swaps in [false, true] { crowded_heap(zones, turn_takers, has_swaps) }
+    }
+
     largest_heap(turn_takers)
   }
 }
