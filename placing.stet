@@ -13,11 +13,43 @@ internal data Order {
   largest_first: List<Size> = [],
 }
 
+pub spec fn has_no_repeats(offsets: [Int]) -> Bool {
+  every j in 0..offsets.size {
+    every i in 0..j { offsets[i] != offsets[j] }
+  }
+}
+
+// Whether this is the order for these lists, with a turn for every size.
+pub spec fn Order.is_for(self, layout: Layout, offsets: [Int], sizes: [Int]) -> Bool {
+  @offsets == offsets
+    and has_no_repeats(offsets)
+    and @sizes.size == sizes.size
+    and (every at, size in sizes {
+      size >= 1
+        and if size > layout.capacity {
+          @sizes[at] == size
+        } else {
+          size <= @sizes[at] < size + layout.alignment and layout.is_aligned(@sizes[at])
+        }
+    })
+    and (every at in @largest_first { at < sizes.size })
+    and every at in 0..sizes.size { @largest_first.has(at) }
+}
+
 // Fails if the lists are wrong whatever blocks the heap has.
 pub fn Order.new(layout: Layout, offsets: [Int], sizes: [Int]) -> Order fails Refusal {
+  claim if succeeds { result.is_for(layout, offsets, sizes) }
+  claim (fails :bad_size) == any size in sizes { size < 1 }
+  claim never fails :no_room
+  claim if fails :not_allocated {
+    not has_no_repeats(offsets) or any offset in offsets { not 0 <= offset < layout.capacity }
+  }
+
   if sizes.any(size => size < 1) { fail :bad_size }
   var listed = Set<Size>()
-  for offset in offsets {
+  for done, offset in offsets {
+    invariant listed.keys() == offsets[..done] and has_no_repeats(offsets[..done])
+
     if not 0 <= offset < layout.capacity or listed.has(offset) { fail :not_allocated }
     listed.add(offset)
   }
@@ -71,6 +103,8 @@ internal data Plan {
 
 // Returns none if the placing rule leaves a size without a hole.
 pub fn Survey.plan(self, layout: Layout, order: Order) -> Plan? {
+  claim if result is some(plan) { plan.offsets.size == order.sizes.size }
+
   var locks = SortedSet<Size>.new()
 
   // The holes by size and start, and whether each is in the heap now or is made by the swap.

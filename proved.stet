@@ -4,36 +4,61 @@
 // interleaving of any number of calls, as long as no other thread can see a step half done. That's
 // the job of the locks, which these proofs leave out.
 
-import ./holes { Client, Contention, Heap }
+part proved_swaps
+
+import ./holes { Client, Contention, Heap, Outcome }
 import ./layout { Layout }
 import ./pace
+import ./placing { Order }
 import ./plans { Merge, Span, Split }
 import ./rules { are_apart, is_block, is_hole, is_merged, is_sound, is_split, is_unchanged }
-import ./stepping { Request }
+import ./stepping { Progress, Request }
 import ./steps { Answer, Stage }
+import ./swaps { Swap }
 import ./whole { Whole }
 
 // Starts a call for each request on a new heap, and steps them in any order.
 fn run(layout: Layout, requests: [Request], schedule: [Size]) -> Whole {
   claim is_sound(result)
 
-  var heap = rules.new_heap(layout), stages = List<Stage>()
-  for request in requests { stages.push(start(heap, request)) }
+  var heap = rules.new_heap(layout), calls = List<Progress>()
+  for request in requests {
+    calls.push(match request {
+      :allocate(_) | :free(_) => :single(start(heap, request))
+      :swap(offsets, sizes) => :swap(start_swap(heap, offsets, sizes))
+    })
+  }
+
   for call in schedule {
     // This is all that one call's step has to keep true for the others.
-    invariant heap.shape == layout and is_sound(heap) and stages.size == requests.size
-    invariant every at, stage in stages {
-      stage is :done(_) or is_stage_of(layout, requests[at], stage)
-    }
+    invariant heap.shape == layout and is_sound(heap) and calls.size == requests.size
+    invariant every at, progress in calls { is_progress_of(layout, requests[at], progress) }
 
-    if stages[call] is not :done(_) { stages[call] = step(edit heap, requests[call], stages[call]) }
+    match copy calls[call] {
+      :single(stage) => if stage is not :done(_) {
+        calls[call] = :single(step(edit heap, requests[call], stage))
+      }
+      :swap(swap) => if swap.stage is not :done(_) and requests[call] is :swap(offsets, sizes) {
+        var next = copy swap
+        step_swap(edit heap, offsets, sizes, edit next)
+        calls[call] = :swap(next)
+      }
+    }
   }
 
   heap
 }
 
+spec fn is_progress_of(layout: Layout, request: Request, progress: Progress) -> Bool {
+  match progress {
+    :single(stage) => stage is :done(_) or is_stage_of(layout, request, stage)
+    :swap(swap) => request is :swap(offsets, sizes)
+      and (swap.stage is :done(_) or is_swap_of(layout, offsets, sizes, swap))
+  }
+}
+
 fn start(heap: Whole, request: Request) -> Stage {
-  proved require is_sound(heap)
+  proved require is_sound(heap) and request is not :swap(_, _)
   claim if result is :done(outcome) {
     is_right(request, outcome, heap, heap)
   } else {

@@ -58,7 +58,7 @@ pub type Call {
   pub readonly contention: Contention = Contention {},
 }
 
-type Progress = single(Stage) | swap(Swap)
+internal type Progress = single(Stage) | swap(Swap)
 
 // Returns a call that has yet to take a step. One whose outcome is plain on sight, such as an
 // allocation of more than the heap's capacity or a swap of two empty lists, is already finished.

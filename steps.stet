@@ -222,20 +222,15 @@ fn merge_across_zones(layout: Layout, merge: Merge) -> Bool {
     hole => hole.is_empty() or locks.keys().has(layout.bin_of(hole.size()))
   )
   atomic Heap[..locks.keys()] {
-    if not is_current(layout, merge) { return false }
+    var current =
+      Heap.plan_merge(layout.zone_of(block.start), layout, block.start) else return false
+    if crosses_zones(layout, block) { current = Heap.extend(layout.zone_of(block.end), current) }
+    if current != merge { return false }
+
     make_merge(layout, merge)
   }
 
   true
-}
-
-// Whether the tags still call for this merge. The caller holds the zones at the ends of its block,
-// and no other is read, even if the block that now starts there ends elsewhere.
-pub inline fn is_current(layout: Layout, merge: Merge) -> Bool {
-  block = merge.block
-  var current = Heap.plan_merge(layout.zone_of(block.start), layout, block.start) else return false
-  if crosses_zones(layout, block) { current = Heap.extend(layout.zone_of(block.end), current) }
-  current == merge
 }
 
 // The caller holds the merge's locks, and has seen that the tags call for it.

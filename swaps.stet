@@ -24,10 +24,18 @@ internal type Stage =
   | done(Outcome)
 
 internal type Swap {
-  order: Order = Order {},
+  pub readonly order: Order = Order {},
   survey: Survey = Survey(),
   repeats: Int = 0,
   pub readonly stage: Stage,
+}
+
+pub spec fn Swap.has_offset_for_each_size(self) -> Bool {
+  match @stage {
+    :commit(plan) => plan.offsets.size == @order.sizes.size
+    :done(:swapped(offsets)) => offsets.size == @order.sizes.size
+    else => true
+  }
 }
 
 pub fn Swap.new(layout: Layout, offsets: [Int], sizes: [Int]) -> Swap {
@@ -43,6 +51,8 @@ pub fn Swap.new(layout: Layout, offsets: [Int], sizes: [Int]) -> Swap {
 // Takes one step.
 pub fn Swap.advance(edit self, layout: Layout, edit contention: Contention) {
   require @stage is not :done(_)
+  claim @order == old @order
+  claim if (old self).has_offset_for_each_size() { @has_offset_for_each_size() }
 
   @stage = match @stage {
     :read_start => {
@@ -138,7 +148,7 @@ type Attempt = made | neighbor_changed | hole_lost
 fn commit(layout: Layout, order: Order, plan: Plan) -> Attempt {
   atomic Heap[..plan.locks] {
     for merge in plan.merges {
-      if not steps.is_current(layout, merge) { return :neighbor_changed }
+      if not is_current(layout, merge) { return :neighbor_changed }
     }
 
     for hole in plan.holes {
@@ -149,6 +159,18 @@ fn commit(layout: Layout, order: Order, plan: Plan) -> Attempt {
   }
 
   :made
+}
+
+// Whether the tags still call for this merge. The caller holds the zones at the ends of its block,
+// and no other is read, even if the block that now starts there ends elsewhere.
+fn is_current(layout: Layout, merge: Merge) -> Bool {
+  block = merge.block
+  var current = Heap.plan_merge(layout.zone_of(block.start), layout, block.start) else return false
+  if steps.crosses_zones(layout, block) {
+    current = Heap.extend(layout.zone_of(block.end), current)
+  }
+
+  current == merge
 }
 
 type Verdict = room(Plan) | refused(holes.Refusal)
@@ -189,16 +211,16 @@ fn judge(layout: Layout, order: Order, survey: Survey?) -> Verdict {
 
 // Makes the frees and then the allocations, one at a time. The caller holds all of their locks, and
 // knows that the plan which gave these offsets holds.
-fn carry_out(layout: Layout, order: Order, offsets: [Size]) {
+pub fn carry_out(layout: Layout, order: Order, offsets: [Size]) {
   for offset in order.offsets { free_at(layout, offset) }
   for at in order.largest_first { allocate_at(layout, offsets[at], order.sizes[at]) }
 }
 
-fn free_at(layout: Layout, start: Size) {
+pub fn free_at(layout: Layout, start: Size) {
   steps.make_merge(layout, read_merge(layout, start) else panic("the block is in use"))
 }
 
-fn allocate_at(layout: Layout, start: Size, size: Int) {
+pub fn allocate_at(layout: Layout, start: Size, size: Int) {
   hole = Heap.hole_at(layout.zone_of(start), start) else panic("the plan has a hole here")
   if not steps.make_split(layout, Split(hole, size)) { panic("the hole is in its bin") }
 }

@@ -7,7 +7,9 @@ import ./plans { Merge, Span, Split }
 import ./seams { Seam }
 import ./shard { Shard }
 import ./turns { Ticket }
-import ./zone { Zone, after_merge, after_split, agrees_above, agrees_below, first_seam }
+import ./zone {
+  Zone, after_merge, after_split, agrees_above, agrees_below, first_seam, starts_hole,
+}
 
 internal type Whole { pub readonly shape: Layout, shards: List<Shard> }
 
@@ -95,7 +97,13 @@ pub Whole is Heap {
     @shards[@place_of(key)].remove_hole(key, hole)
   }
 
-  fn hole_at(self, key: Int, start: Size) -> Span? { @shards[@place_of(key)].hole_at(key, start) }
+  fn hole_at(self, key: Int, start: Size) -> Span? {
+    claim if @is_built() and key == @shape.zone_of(start) and result is some(hole) {
+      starts_hole(hole, start, @seam_at(start))
+    }
+
+    @shards[@place_of(key)].hole_at(key, start)
+  }
 
   fn plan_merge(self, key: Int, layout: Layout, start: Size) -> Merge? {
     claim if @is_built() and key == @shape.zone_of(start) {

@@ -59,6 +59,14 @@ pub spec fn agrees_above(merge: Merge, at_end: Seam?) -> Bool {
   at_end is some(seam) and seam.above.free_size() == merge.above().size()
 }
 
+// Whether this hole is the one at an address, going by the seam there.
+pub spec fn starts_hole(hole: Span, address: Size, at_start: Seam?) -> Bool {
+  hole.start == address
+    and address < hole.end
+    and at_start is some(seam)
+    and seam.above == Tag.free(hole.size())
+}
+
 // Returns this zone's part of a region that's all one hole.
 pub fn Zone.new(layout: Layout, key: Size) -> Zone {
   claim if key < layout.zones { result.is_for(layout, key) }
@@ -80,6 +88,10 @@ pub fn Zone.new(layout: Layout, key: Size) -> Zone {
 
 // Returns the hole that starts at this address, if one does.
 pub fn Zone.hole_at(self, start: Size) -> Span? {
+  claim if @seams.is_valid() and result is some(hole) {
+    starts_hole(hole, start, @seams.get(start))
+  }
+
   size = @seams.at(try @seams.find(start)).above.free_size()
   if size == 0 { none } else { Span { start, end: start + size } }
 }

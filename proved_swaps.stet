@@ -1,0 +1,293 @@
+// Proves the same of a swap's steps, `Swap.advance`, and that a swap happens whole or not at all.
+// That it picks the holes that the placing rule does, or finds none, is only tested.
+
+part of proved
+
+// The size of the block in use that starts at this address, or 0 if there's none.
+spec fn size_at(heap: Whole, address: Int) -> Int {
+  opaque
+  if 0 <= address <= 1 << 56 and heap.seam_at(address) is some(seam) {
+    seam.above.used_size()
+  } else {
+    0
+  }
+}
+
+// What a swap's outcome has to say about the heap before its last step, and after it.
+spec fn is_right_swap(
+  offsets: [Int],
+  sizes: [Int],
+  outcome: Outcome,
+  was: Whole,
+  now: Whole,
+) -> Bool {
+  match outcome {
+    :swapped(placed) =>
+      are_good(sizes) and are_in_use(offsets, was) and is_swapped(offsets, sizes, placed, was, now)
+    :refused(:bad_size) => identical(now, was) and not are_good(sizes)
+    :refused(:not_allocated) =>
+      identical(now, was) and are_good(sizes) and not are_in_use(offsets, was)
+    :refused(:no_room) => identical(now, was) and are_good(sizes) and are_in_use(offsets, was)
+    else => false
+  }
+}
+
+spec fn are_good(sizes: [Int]) -> Bool {
+  every size in sizes { size >= 1 }
+}
+
+spec fn are_in_use(offsets: [Int], heap: Whole) -> Bool {
+  placing.has_no_repeats(offsets) and every offset in offsets { size_at(heap, offset) > 0 }
+}
+
+// Each size has a block of its own, which isn't one that was kept. The blocks that were given back
+// are gone, and no other has changed. In a sound heap, no two of all these share a byte.
+spec fn is_swapped(offsets: [Int], sizes: [Int], placed: [Size], was: Whole, now: Whole) -> Bool {
+  placed.size == sizes.size
+    and (every at, start in placed {
+      is_block_for(was.shape, sizes[at], size_at(now, start))
+        and size_kept(offsets, was, start) == 0
+        and every earlier in 0..at { placed[earlier] != start }
+    })
+    and every address: Size {
+      placed.has(address) or size_at(now, address) == size_kept(offsets, was, address)
+    }
+}
+
+spec fn size_kept(offsets: [Int], heap: Whole, address: Size) -> Int {
+  if offsets.has(address) { 0 } else { size_at(heap, address) }
+}
+
+// All that a step relies on from the swap's earlier steps. No other call can make it false.
+spec fn is_swap_of(layout: Layout, offsets: [Int], sizes: [Int], swap: Swap) -> Bool {
+  swap.order.is_for(layout, offsets, sizes) and swap.has_offset_for_each_size()
+}
+
+fn start_swap(heap: Whole, offsets: [Int], sizes: [Int]) -> Swap {
+  proved require is_sound(heap)
+  claim if result.stage is :done(outcome) {
+    is_right_swap(offsets, sizes, outcome, heap, heap)
+  } else {
+    is_swap_of(heap.shape, offsets, sizes, result)
+  }
+
+  prove every address: Int {
+    if size_at(heap, address) > 0 { 0 <= address < heap.shape.capacity }
+  }
+
+  Swap(heap.shape, offsets, sizes)
+}
+
+// Every step leaves the heap sound. A swap's last step gives the right outcome for the heap as it
+// is then, and its others change nothing at all.
+fn step_swap(edit heap: Whole, offsets: [Int], sizes: [Int], edit swap: Swap) {
+  spec was = old heap
+  spec swap_was = old swap
+  proved require is_sound(was) and is_swap_of(was.shape, offsets, sizes, swap_was)
+  proved require swap_was.stage is not :done(_)
+  claim heap.shape == was.shape and is_sound(heap)
+  claim if swap.stage is :done(outcome) { is_right_swap(offsets, sizes, outcome, was, heap) }
+  claim if swap.stage is not :done(_) {
+    identical(heap, was) and is_swap_of(was.shape, offsets, sizes, swap)
+  }
+
+  match swap.stage {
+    :commit(_) => try_commit(edit heap, offsets, sizes, edit swap)
+    :final_try => try_finally(edit heap, offsets, sizes, edit swap)
+    :last_look => look_at_all(edit heap, offsets, sizes, edit swap)
+    else => look_around(edit heap, offsets, sizes, edit swap)
+  }
+}
+
+fn look_around(edit heap: Whole, offsets: [Int], sizes: [Int], edit swap: Swap) {
+  spec was = old heap
+  spec swap_was = old swap
+  proved require is_sound(was) and is_swap_of(was.shape, offsets, sizes, swap_was)
+  proved require swap_was.stage is :read_start | :read_end(_) | :search(_)
+  claim heap.shape == was.shape and is_sound(heap)
+  claim if swap.stage is :done(outcome) { is_right_swap(offsets, sizes, outcome, was, heap) }
+  claim if swap.stage is not :done(_) {
+    identical(heap, was) and is_swap_of(was.shape, offsets, sizes, swap)
+  }
+
+  advance_swap(edit heap, edit swap)
+}
+
+fn look_at_all(edit heap: Whole, offsets: [Int], sizes: [Int], edit swap: Swap) {
+  spec was = old heap
+  spec swap_was = old swap
+  proved require is_sound(was) and is_swap_of(was.shape, offsets, sizes, swap_was)
+  proved require swap_was.stage is :last_look
+  claim heap.shape == was.shape and is_sound(heap)
+  claim if swap.stage is :done(outcome) { is_right_swap(offsets, sizes, outcome, was, heap) }
+  claim if swap.stage is not :done(_) {
+    identical(heap, was) and is_swap_of(was.shape, offsets, sizes, swap)
+  }
+
+  advance_swap(edit heap, edit swap)
+}
+
+fn try_commit(edit heap: Whole, offsets: [Int], sizes: [Int], edit swap: Swap) {
+  spec was = old heap
+  spec swap_was = old swap
+  proved require is_sound(was) and is_swap_of(was.shape, offsets, sizes, swap_was)
+  proved require swap_was.stage is :commit(_)
+  claim heap.shape == was.shape and is_sound(heap)
+  claim if swap.stage is :done(outcome) { is_right_swap(offsets, sizes, outcome, was, heap) }
+  claim if swap.stage is not :done(_) {
+    identical(heap, was) and is_swap_of(was.shape, offsets, sizes, swap)
+  }
+
+  var expected = copy heap
+  advance_swap(edit heap, edit swap)
+  if swap.stage is :done(:swapped(placed)) {
+    carry_out(edit expected, offsets, sizes, swap.order, placed)
+    prove identical(heap, expected)
+  } else {
+    prove identical(heap, was)
+  }
+}
+
+fn try_finally(edit heap: Whole, offsets: [Int], sizes: [Int], edit swap: Swap) {
+  spec was = old heap
+  spec swap_was = old swap
+  proved require is_sound(was) and is_swap_of(was.shape, offsets, sizes, swap_was)
+  proved require swap_was.stage is :final_try
+  claim heap.shape == was.shape and is_sound(heap)
+  claim if swap.stage is :done(outcome) { is_right_swap(offsets, sizes, outcome, was, heap) }
+  claim if swap.stage is not :done(_) {
+    identical(heap, was) and is_swap_of(was.shape, offsets, sizes, swap)
+  }
+
+  var expected = copy heap
+  advance_swap(edit heap, edit swap)
+  if swap.stage is :done(:swapped(placed)) {
+    carry_out(edit expected, offsets, sizes, swap.order, placed)
+    prove identical(heap, expected)
+  } else {
+    prove identical(heap, was)
+  }
+}
+
+inline fn advance_swap(edit heap: Whole, edit swap: Swap) {
+  layout = heap.shape
+  var contention = Contention {}
+  with Heap = edit heap { swap.advance(layout, edit contention) }
+}
+
+fn really_carry_out(
+  edit heap: Whole,
+  _offsets: [Int],
+  _sizes: [Int],
+  order: Order,
+  placed: [Size],
+) {
+  layout = heap.shape
+  with Heap = edit heap { swaps.carry_out(layout, order, placed) }
+}
+
+// The real loops can't have invariants about the heap, which they only reach through its port. So
+// these have them, and are proved to do the same.
+fn carry_out(edit heap: Whole, offsets: [Int], sizes: [Int], order: Order, placed: [Size]) {
+  spec was = old heap
+  proved require is_sound(was)
+    and order.is_for(was.shape, offsets, sizes)
+    and placed.size == sizes.size
+  claim same as really_carry_out
+  claim heap.shape == was.shape and is_sound(heap)
+  claim are_in_use(offsets, was) and is_swapped(offsets, sizes, placed, was, heap)
+
+  for done, offset in order.offsets {
+    invariant heap.shape == was.shape and is_sound(heap)
+    invariant every i in 0..done { size_at(was, offsets[i]) > 0 }
+    invariant every address: Size {
+      size_at(heap, address) == size_kept(offsets[..done], was, address)
+    }
+
+    free_at(edit heap, offset)
+  }
+
+  spec freed = heap
+  spec ranked = order.largest_first
+  for done, at in order.largest_first {
+    invariant heap.shape == was.shape and is_sound(heap)
+    invariant every i in 0..done {
+      size_at(heap, placed[ranked[i]]) == order.sizes[ranked[i]]
+        and 1 <= order.sizes[ranked[i]] <= was.shape.capacity
+        and size_at(freed, placed[ranked[i]]) == 0
+    }
+
+    invariant every j in 0..done {
+      every i in 0..j { placed[ranked[i]] != placed[ranked[j]] }
+    }
+
+    invariant every address: Size {
+      size_at(heap, address) == size_at(freed, address)
+        or any i in 0..done { placed[ranked[i]] == address }
+    }
+
+    allocate_at(edit heap, placed[at], order.sizes[at])
+  }
+}
+
+fn free_at(edit heap: Whole, start: Size) {
+  spec was = old heap
+  proved require is_sound(was)
+  claim heap.shape == was.shape and is_sound(heap) and size_at(was, start) > 0
+  claim every address: Size {
+    size_at(heap, address) == if address == start { 0 } else { size_at(was, address) }
+  }
+
+  layout = heap.shape
+  spec merge = merge_at(was, start)
+  proof rules.neighbors_can_be_absorbed(heap, merge)
+  with Heap = edit heap { swaps.free_at(layout, start) }
+  prove size_at(was, start) > 0
+  prove merge.block.start == start and was.agrees_with(merge)
+  prove is_merged(was, heap, merge)
+  proof rules.merge_is_sound(was, heap, merge)
+}
+
+// The merge that the tags call for, if a block that's in use starts at this address.
+spec fn merge_at(heap: Whole, start: Size) -> Merge {
+  nothing = Merge { block: Span { start: 0, end: 1 }, hole: Span { start: 0, end: 1 } }
+  lower = heap.seam_at(start) else return nothing
+  end = start + lower.above.used_size()
+  if end == start or end > 1 << 56 { return nothing }
+  upper = heap.seam_at(end) else return nothing
+  if lower.below.free_size() > start or end + upper.above.free_size() > 1 << 56 { return nothing }
+  Merge {
+    block: Span { start, end },
+    hole: Span { start: start - lower.below.free_size(), end: end + upper.above.free_size() },
+  }
+}
+
+fn allocate_at(edit heap: Whole, start: Size, size: Int) {
+  spec was = old heap
+  proved require is_sound(was) and (size > was.shape.capacity or was.shape.is_aligned(size))
+  claim heap.shape == was.shape and is_sound(heap)
+  claim 1 <= size <= was.shape.capacity and size_at(was, start) == 0
+  claim every address: Size {
+    size_at(heap, address) == if address == start { size } else { size_at(was, address) }
+  }
+
+  layout = heap.shape
+  spec hole = hole_at(was, start)
+  proof if is_hole(was, hole) { rules.no_byte_is_shared(was, hole, hole) }
+  proof if 1 <= size <= hole.size() {
+    rules.hole_can_be_split(was, Split { hole, cut: start + size })
+  }
+
+  with Heap = edit heap { swaps.allocate_at(layout, start, size) }
+  prove is_hole(was, hole) and 1 <= size <= hole.size()
+  spec split = Split { hole, cut: start + size }
+  prove was.shape.is_aligned(split.cut)
+  prove is_split(was, heap, split)
+  proof rules.split_is_sound(was, heap, split)
+}
+
+// The hole that starts at this address, which is empty if none does.
+spec fn hole_at(heap: Whole, start: Size) -> Span {
+  size = if heap.seam_at(start) is some(seam) { seam.above.free_size() } else { 0 }
+  Span { start, end: min(start + size, 1 << 56) }
+}
