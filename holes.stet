@@ -72,6 +72,8 @@ pub type Outcome = allocated(Size) | freed | swapped(List<Size>) | refused(Refus
 //   for.
 pub data Contention { holes_lost: Int = 0, holes_missed: Int = 0, neighbors_changed: Int = 0 }
 
+internal spec fn Contention.total(self) -> Int { @holes_lost + @holes_missed + @neighbors_changed }
+
 // One thread's way into the heap. It holds no memory of its own, so it can be dropped at any time.
 // Its counts are its own, so that counting isn't one more thing for threads to compete over.
 pub type Client {
@@ -179,6 +181,18 @@ fn Client.finish(edit self, first: Stage) -> Answer {
   }
 }
 
+spec fn is_latest_swap(swap: Swap) -> Bool {
+  if Swap.advance called {
+    last Swap.advance(next, _, _) returned _ and identical(next, swap)
+  } else {
+    last Swap.new returned first and identical(first, swap)
+  }
+}
+
+spec fn ended_with(outcome: Outcome) -> Bool {
+  any swap: Swap { is_latest_swap(swap) and swap.stage == :done(outcome) }
+}
+
 // Gives back the blocks that start at `offsets`, and returns the offsets of new blocks of at least
 // these `sizes`, in the same order. It does all of that or none, and no other call sees part of it.
 //
@@ -186,6 +200,26 @@ fn Client.finish(edit self, first: Stage) -> Answer {
 // is placed first, each in the smallest hole that then fits it, which can refuse a set that another
 // arrangement would fit.
 pub fn Client.swap(edit self, offsets: [Int], sizes: [Int]) -> List<Size> fails Refusal uses Heap {
+  // The steps are those of one swap of these lists, and the last one's outcome is the call's.
+  claim before Swap.new(layout, given, wanted) {
+    layout == old @layout and given == offsets and wanted == sizes
+  }
+
+  claim Swap.new.calls.size == 1
+  claim before Swap.advance(swap, layout, _) { layout == old @layout and is_latest_swap(swap) }
+  claim if succeeds { ended_with(:swapped(result)) }
+  claim if fails refusal { ended_with(:refused(refusal)) }
+
+  // However busy the others are, it counts three at most.
+  claim @contention.total() <= (old @contention).total() + 3
+
+  // For taking turns it's one call, which waits only before its first step, and only if it asked
+  // to.
+  claim before Pace.count_call { Pace.count_call never called and Swap.advance never called }
+  claim Pace.count_call.calls.size == if (old self).takes_turns() { 1 } else { 0 }
+  claim never uses pace.Spinner.take_root except [Pace.count_call]
+  claim never uses Heap except [Swap.advance, Pace.count_call, Heap.confirm_layout]
+
   var swap = Swap(@layout, offsets, sizes)
 
   // A panic under a step's locks would end the whole program, so the heap is checked beforehand.
@@ -193,7 +227,14 @@ pub fn Client.swap(edit self, offsets: [Int], sizes: [Int]) -> List<Size> fails 
   Heap.confirm_layout(swap.locks(@layout).first() else @layout.turns_key(), @layout)
 
   if edit @pace is some(pace) { pace.count_call(@layout) }
-  while swap.stage is not :done(_) { swap.advance(@layout, edit @contention) }
+  while swap.stage is not :done(_) {
+    invariant is_latest_swap(swap)
+    invariant swap.is_on_course()
+      and @contention.total() == (old @contention).total() + swap.repeats
+
+    swap.advance(@layout, edit @contention)
+  }
+
   match swap.stage {
     :done(:swapped(new_offsets)) => new_offsets
     :done(:refused(refusal)) => {

@@ -26,7 +26,7 @@ internal type Stage =
 internal type Swap {
   pub readonly order: Order = Order {},
   survey: Survey = Survey(),
-  repeats: Int = 0,
+  pub readonly repeats: Int = 0,
   pub readonly stage: Stage,
 }
 
@@ -38,7 +38,14 @@ pub spec fn Swap.has_offset_for_each_size(self) -> Bool {
   }
 }
 
+// Whether it's done, or has its final try just when it has counted three.
+pub spec fn Swap.is_on_course(self) -> Bool {
+  0 <= @repeats <= 3 and (@stage is :done(_) or (@stage is :final_try) == (@repeats == 3))
+}
+
 pub fn Swap.new(layout: Layout, offsets: [Int], sizes: [Int]) -> Swap {
+  claim result.repeats == 0 and result.is_on_course()
+
   if offsets.is_empty() and sizes.is_empty() { return Swap { stage: :done(:swapped([])) } }
   order = Order(layout, offsets, sizes) catch refusal {
     return Swap { stage: :done(:refused(refusal)) }
@@ -53,6 +60,15 @@ pub fn Swap.advance(edit self, layout: Layout, edit contention: Contention) {
   require @stage is not :done(_)
   claim @order == old @order
   claim if (old self).has_offset_for_each_size() { @has_offset_for_each_size() }
+
+  // Each repeat is counted once. After three, the next step is the last.
+  claim contention.total() - (old contention).total() == @repeats - old @repeats
+  claim if (old self).is_on_course() {
+    @is_on_course() and (old @repeats < 3 or @stage is :done(_))
+  }
+
+  // Only a step that holds the whole heap refuses a swap for no room.
+  claim if @stage is :done(:refused(:no_room)) { old @stage is :last_look | :final_try }
 
   @stage = match @stage {
     :read_start => {
