@@ -213,8 +213,7 @@ pub fn Client.swap(edit self, offsets: [Int], sizes: [Int]) -> List<Size> fails 
   // However busy the others are, it counts three at most.
   claim @contention.total() <= (old @contention).total() + 3
 
-  // For taking turns it's one call, which waits only before its first step, and only if it asked
-  // to.
+  // For taking turns it's one call, which can only wait before its first step.
   claim before Pace.count_call { Pace.count_call never called and Swap.advance never called }
   claim Pace.count_call.calls.size == if (old self).takes_turns() { 1 } else { 0 }
   claim never uses pace.Spinner.take_root except [Pace.count_call]
@@ -229,6 +228,8 @@ pub fn Client.swap(edit self, offsets: [Int], sizes: [Int]) -> List<Size> fails 
   if edit @pace is some(pace) { pace.count_call(@layout) }
   while swap.stage is not :done(_) {
     invariant is_latest_swap(swap)
+
+    // This is why the call counts three at most.
     invariant swap.is_on_course()
       and @contention.total() == (old @contention).total() + swap.repeats
 

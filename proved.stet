@@ -1,4 +1,5 @@
 // Proves rules 1 to 4 of NOTES.md about the code that threads really run, `steps.advance`.
+// proved_swaps.stet adds the steps of a swap.
 //
 // Each step is proved for any sound heap, however stale its plan is. So the rules hold in every
 // interleaving of any number of calls, as long as no other thread can see a step half done. That's

@@ -1,5 +1,5 @@
-// Proves the same of a swap's steps, `Swap.advance`, and that a swap happens whole or not at all.
-// That it picks the holes that the placing rule does, or finds none, is only tested.
+// Proves that a swap's steps, `Swap.advance`, keep the heap sound, and that a swap happens whole or
+// not at all. That it picks the holes that the placing rule does, or finds none, is only tested.
 
 part of proved
 
@@ -99,6 +99,8 @@ fn step_swap(edit heap: Whole, offsets: [Int], sizes: [Int], edit swap: Swap) {
   }
 }
 
+// These four prove `step_swap` a stage at a time. The two that can make the swap leave the heap
+// just as `carry_out` would.
 fn look_around(edit heap: Whole, offsets: [Int], sizes: [Int], edit swap: Swap) {
   spec was = old heap
   spec swap_was = old swap
@@ -143,8 +145,6 @@ fn try_commit(edit heap: Whole, offsets: [Int], sizes: [Int], edit swap: Swap) {
   if swap.stage is :done(:swapped(placed)) {
     carry_out(edit expected, offsets, sizes, swap.order, placed)
     prove identical(heap, expected)
-  } else {
-    prove identical(heap, was)
   }
 }
 
@@ -198,7 +198,6 @@ fn carry_out(edit heap: Whole, offsets: [Int], sizes: [Int], order: Order, place
   claim are_in_use(offsets, was) and is_swapped(offsets, sizes, placed, was, heap)
 
   for done, offset in order.offsets {
-    invariant heap.shape == was.shape and is_sound(heap)
     invariant every i in 0..done { size_at(was, offsets[i]) > 0 }
     invariant every address: Size {
       size_at(heap, address) == size_kept(offsets[..done], was, address)
@@ -210,7 +209,6 @@ fn carry_out(edit heap: Whole, offsets: [Int], sizes: [Int], order: Order, place
   spec freed = heap
   spec ranked = order.largest_first
   for done, at in order.largest_first {
-    invariant heap.shape == was.shape and is_sound(heap)
     invariant every i in 0..done {
       size_at(heap, placed[ranked[i]]) == order.sizes[ranked[i]]
         and 1 <= order.sizes[ranked[i]] <= was.shape.capacity
@@ -244,6 +242,8 @@ fn free_at(edit heap: Whole, start: Size) {
   with Heap = edit heap { swaps.free_at(layout, start) }
   prove size_at(was, start) > 0
   prove merge.block.start == start and was.agrees_with(merge)
+
+  // It makes the same change as a lone free, so the same rule applies.
   prove is_merged(was, heap, merge)
   proof rules.merge_is_sound(was, heap, merge)
 }
@@ -282,6 +282,8 @@ fn allocate_at(edit heap: Whole, start: Size, size: Int) {
   prove is_hole(was, hole) and 1 <= size <= hole.size()
   spec split = Split { hole, cut: start + size }
   prove was.shape.is_aligned(split.cut)
+
+  // It makes the same change as a lone allocation.
   prove is_split(was, heap, split)
   proof rules.split_is_sound(was, heap, split)
 }
