@@ -25,17 +25,35 @@ fn main() {
 | `Client(takes_turns = false)` | Makes a thread's way into the heap. It's an ordinary Client unless it asks to take turns (see below), and stays that kind for life. |
 | `client.allocate(size)` | Returns the offset of a new block, or fails with `:no_room` or `:bad_size`. |
 | `client.free(offset)` | Frees any thread's block, or fails with `:not_allocated`. |
+| `client.swap(offsets, sizes)` | Gives back the blocks at `offsets` and returns the offsets of new ones, all or none (see below). It fails with `:bad_size`, `:not_allocated` or `:no_room`. |
 | `client.contention` | Counts the times that this client had to repeat work because of another: `holes_lost`, `holes_missed` and `neighbors_changed`. Waits aren't counted. |
 | `holes.blocks()` | Lists every block and hole as of one moment. |
 
-**Never free a block twice.** A stale free is refused only until another block starts at that offset. After that it frees the new block, which may be another thread's, and those bytes can be given out again while that thread is still using them. The heap can't tell from a plain offset, so the caller has to avoid this.
+**Never free a block twice.** A stale free, or a stale offset in a swap, is refused only until another block starts at that offset. After that it frees the new block, which may be another thread's, and those bytes can be given out again while that thread is still using them. The heap can't tell from a plain offset, so the caller has to avoid this.
 
 **The heap's own memory doesn't shrink after a peak.** Its tables keep the size that they needed for the most blocks, until the heap is dropped. That's small for thousands of buffers. But after two million blocks had come and gone, an empty heap still held about 110 MB, and `blocks` took about 0.1 s to list it, holding up splits and merges while it copied the tables.
 
 demo/main.stet is a longer example: `stet build demo/main.stet -o tmp/demo && tmp/demo`.
 
+## Swapping a set
+A swap replaces one set of blocks with another in a single step. No other thread can take the bytes in between or see part of the change, and after a refusal the old blocks are as they were. Either list may be empty, and neither has a limit. The new blocks are ordinary ones.
+
+```stet
+var targets = client.swap([], [8 << 20, 2 << 20])  // Takes both or neither.
+targets = client.swap(targets, [18 << 20, 4 << 20]) catch :no_room { targets }  // Resizes, or keeps the old set.
+```
+
+The blocks that are given back count as free, merged with each other and with the holes beside them. The sizes are rounded up and placed largest first, with equal ones in the order listed. Each takes the start of the smallest hole that then fits it, and the lowest of those that tie. A swap that overlaps other calls may get other holes that fit.
+
+- **Contents aren't kept.** The new blocks may overlap the old ones, and nothing is copied.
+- **This rule can refuse a set that another arrangement would fit.** With holes of 48 and 32 bytes, 24, 24, 16 and 16 are refused, since the first 24 takes the smaller hole.
+- **A refusal gives the first reason that applies:** `:bad_size` if a size is below 1, `:not_allocated` if an offset starts no block in use or is listed twice, and `:no_room` if the rule leaves a size without a hole. Losing a race is never a reason.
+- **A swap can hold up every other call,** in two cases: for a last look before `:no_room`, and for its final try. That comes once it has had to repeat work three times, and settles it, so it never adds more than three to `contention`. A large swap beside busy threads usually gets that far. Otherwise it locks only what the same frees and allocations would.
+
+Swapping 10,000 blocks for 10,000 others, among as many holes, takes about 10 ms, and a million take about 2.5 s.
+
 ## Stepping
-`stepping.replay` runs the same code on one thread, in an order that you choose. A step is one holding of locks. Each item of the schedule says which call takes its next step, and the calls that remain then finish in turn. To decide as you go, make a `stepping.Call` for each request, and call its `step`.
+`stepping.replay` runs the same code on one thread, in an order that you choose. A step is one holding of locks. Each item of the schedule says which call takes its next step, and the calls that remain then finish in turn. To decide as you go, make a `stepping.Call` for each request, and call its `step`. A request is `:allocate(size)`, `:free(offset)` or `:swap(offsets, sizes)`, and a swap that's made ends as `:swapped(new_offsets)`.
 
 ```stet
 import local/holes { Heap }
@@ -67,6 +85,8 @@ Each *zone* of addresses has a lock, and the size tags at the ends of its blocks
 
 A call looks around one lock at a time, and makes a plan. Then it takes the two to seven locks that the plan needs, checks that it still holds, and makes the whole change. If a neighbor changed in between, it starts again. So a hole that's being merged is never out of the bins for others to miss. It can still move to a bin that a search has passed, so a request is refused only after a last search that holds every bin that could serve it. steps.stet has all of this.
 
+A swap reads the tags of its blocks and passes over the bins once, one lock at a time, and works out its frees and allocations on paper (placing.stet). Then it takes all of their locks, checks the whole plan, and only then makes them (swaps.stet).
+
 ## Taking turns
 An ordinary Client waits only for the locks that it needs, and is never held back on purpose. But threads that do little but call the heap spend most of their time fetching each other's cache lines. If each uses `Client(takes_turns: true)`, one runs for about 5 ms while the others wait between calls, with no zone or bin locked, and they get more done in all: about twice as much in the table below, and three or four times in earlier runs. **A call can then be held back for 20 ms, and sometimes 50 ms.** That's with up to 16 threads on four cores, and 64 threads have waited 80 ms.
 
@@ -74,7 +94,7 @@ An ordinary Client waits only for the locks that it needs, and is never held bac
 - **Don't ask in a thread that retries when it's refused.** It can hold back the very frees that it's waiting for.
 - **Don't ask in a thread that has a frame to finish.** One wait can be longer than the frame.
 
-Both kinds can share a heap and free each other's blocks. Those that take turns wait only for one another. turns.stet has the rules, and NOTES.md the limits.
+Both kinds can share a heap, and free or swap each other's blocks. A swap counts as one call. Those that take turns wait only for one another. turns.stet has the rules, and NOTES.md the limits.
 
 ## Speed
 bench/main.stet keeps replacing some 2,000 buffers of 64 KiB to 8 MiB in a region of 4 GiB, as in `stet build bench/main.stet -o tmp/bench && tmp/bench render 4 turns`. These are its times for 20 million calls in all. Each is the median of eight runs on a busy four-core virtual machine, where one run can take twice as long as another, so the times for one thread don't tell the kinds apart.
@@ -90,34 +110,41 @@ bench/main.stet keeps replacing some 2,000 buffers of 64 KiB to 8 MiB in a regio
 At 93%, one request in 110 is refused. A program with one thread is faster because Stet then skips its locks. When several take turns, over half of the running thread's time goes to taking and releasing them, and waiting keeps about one more core busy. The benchmark also has threads with work between their calls, a tiny heap and a million small blocks.
 
 ## What's proved, and what's tested
-**Proved about the whole heap,** for every layout, any number of calls and any order of their steps (proved.stet and rules.stet):
+**Proved about the whole heap,** for every layout, any number of allocations, frees and swaps, and any order of their steps (proved.stet, proved_swaps.stet and rules.stet):
 - `holes.new` makes just the layout that's asked for, and refuses only those that the table above rules out.
-- No byte is given out twice. A new block is the request rounded up to the alignment, lies in the region, and shares no byte with a block that's in use. A block stays in use until a free of its offset succeeds.
+- No byte is given out twice. A new block is the request rounded up to the alignment, lies in the region, and shares no byte with a block that's in use. A block stays in use until a free or a swap of its offset succeeds.
 - No byte is lost. Each is in a block or a hole, and when no block is in use the region is one hole.
 - No two holes touch, after any step.
-- A request is refused with `:no_room` only if no hole fits it at the call's last step, and any run of unused bytes is inside one hole. `:bad_size` and `:not_allocated` are just as true, and a refusal changes no block.
+- An allocation is refused with `:no_room` only if no hole fits it at the call's last step, and any run of unused bytes is inside one hole. `:bad_size` and `:not_allocated` are just as true, and a refusal changes no block.
 - The bins list every hole once, and nothing else.
+- A swap happens whole or not at all. Only its last step changes anything, and only if it succeeds. Then the blocks that it offered are gone, each size has a new block of its own at the offset returned for it, and no other block has changed.
+- A swap's `:bad_size` and `:not_allocated` are true at its last step, and no reason is given if an earlier one applies. That `:no_room` is true by the placing rule is only tested.
 
 Those proofs follow the code that threads run, down through the zones, the table of seams, the bins, the rack and the packing of a hole into a number. They stop in these places:
 - They take each step to be indivisible. They run on the real shards without their locks, through whole.stet, which stands in for Stet's list of providers. That a step holds its locks throughout is only tested.
-- They cover the steps that return. That no step panics or loops forever, and that calls finish, is only tested.
+- They cover the steps that return. That no step panics or loops forever, and that calls finish, is only tested. In particular, each of a swap's frees and allocations is checked again as it's made, and would panic if its plan were wrong.
 - They take each Client and Call to have been made for this heap's layout, which is checked as it runs.
 - They take the claims of Stet's own libraries as given, such as those of the bins' tree.
 
 **Proved about locks:**
 - The locks that a split or a merge plans are those of the zones at its edges and the bins of its holes, with no others. They're listed in the one fixed order, as are the last search's. That these are the locks that it really takes, and no more, is only tested, since no claim can speak of an `atomic` block's keys.
-- A split or a merge touches only shards that it has locked (locked.stet). Taking locks without deadlock is the job of Stet's runtime.
+- A lone split or merge touches only shards that it has locked (locked.stet). Taking locks without deadlock is the job of Stet's runtime.
+- Which locks a swap takes is only tested.
+
+**Proved about contention:** a swap adds at most three to its Client's counts, and once it has counted three, its next step is its last.
 
 **Proved about waiting for a turn:**
 - An ordinary Client never pauses, spins or naps for a turn, whatever its calls are and whatever other Clients do. It never reports to those that take turns, so they have nothing of its to wait for. `Client()` makes one, and no call changes a Client's kind. That it takes only the locks that its steps need is only tested.
 - A Client that takes turns waits only before the first step of every 32nd call, and only as turns.stet has just told it to. It isn't told to if no other such Client has finished a batch or taken over since its own last batch. A stepping Call never waits.
 - Whatever it's told, a call waits for fewer than 510 pauses, where a nap counts as ten, and a pause is 12,000 square roots. That isn't a limit in seconds, and it leaves out the time that a nap spends asleep behind other Clients' naps.
 
-**Checked as it runs:** the last search and `blocks` touch only what they've locked, and a Client or a Call is used only with a heap of the layout that it was made for. Listing a hole twice panics too, unless its first entry is in the tree and the second would go in the rack, which only the proof rules out.
+**Checked as it runs:** the last search, a swap and `blocks` touch only what they've locked, and a Client or a Call is used only with a heap of the layout that it was made for. Listing a hole twice panics too, unless its first entry is in the tree and the second would go in the rack, which only the proof rules out.
 
-**Only tested,** besides the above: that a call that runs alone gets the best hole of all (it's proved for each bin), the list from `blocks`, the contention counts, that a replay gives the run that it should, that turns are shared fairly, and that nobody goes on waiting for a Client that's refused in more than 3 of each 32 calls.
-- Every interleaving of any two calls on any heap of five bytes, and of any three on three bytes, is compared with a plain heap after each step, as are generated longer runs. A split or a merge has to change just the zones and bins whose locks it reports.
+**Only tested,** besides the above: that a call that runs alone gets the best hole of all (it's proved for each bin), that a swap follows the placing rule, the list from `blocks`, what the contention counts count, that a replay gives the run that it should, that turns are shared fairly, and that nobody goes on waiting for a Client that's refused in more than 3 of each 32 calls.
+- Every interleaving of any two allocations or frees on any heap of five bytes, and of any three on three bytes, is compared with a plain heap after each step, as are generated longer runs. A split or a merge has to change just the zones and bins whose locks it reports.
+- So is every interleaving of a swap of up to two blocks for up to two, with a single call on four bytes, or with another such swap on three. The step that makes a swap has to report just the locks of its frees and allocations, unless it's a final try.
 - In test/locks.stet, a real thread holds locks while another tries each kind of step. The step has to wait for each lock that stepping reports, and for no other. An ordinary Client's 32nd call has to need no others either.
 - In test/ordinary.stet, a real thread holds the locks that are for turns, while ordinary Clients make thousands of calls. One is a loader that retries until another has freed its buffers.
 - Regions of up to 2^56 bytes, and the benchmark's, give the same offsets as a plain list of blocks. Calls that overlap in such regions are checked against it too.
-- Clients of each kind, and of both together, race on simulated cores, and on eight real threads in test/stress.stet.
+- Clients of each kind, and of both together, race on simulated cores, and on eight real threads in test/stress.stet, with and without swaps.
+- In test/swapping.stet, a real thread swaps 1,000 buffers 200 times beside three busy ones, and swaps of 10,000 blocks are timed.
