@@ -1,4 +1,4 @@
-// The two changes that a heap undergoes, as plain values, and the locks that each needs.
+// The three changes that a heap undergoes, as plain values, and the locks that each needs.
 
 import ./layout { Layout }
 
@@ -124,6 +124,40 @@ pub inline fn Merge.locks_in_zone(self, layout: Layout) -> (Size, Size, Size, Si
     layout.bin_of(larger.size()),
     layout.bin_of(@hole.size()),
   )
+}
+
+// Cuts `block` short where `hole` starts. That hole is the rest of the block, joined with any hole
+// that follows it.
+internal data Shrink { block: Span, hole: Span }
+  where block.start < hole.start < block.end <= hole.end
+
+// The bytes that stay in use.
+pub fn Shrink.kept(self) -> Span { Span { start: @block.start, end: @hole.start } }
+
+// A shrink divides its block as this split would a hole, and then frees the rest by this merge.
+pub fn Shrink.split(self) -> Split { Split { hole: @block, cut: @hole.start } }
+
+pub fn Shrink.merge(self) -> Merge { Merge { block: @split().rest(), hole: @hole } }
+
+pub fn Shrink.locks(self, layout: Layout) -> Locks {
+  claim every key: Size {
+    result.keys().has(key)
+      == (key == layout.zone_of(@block.start)
+        or key == layout.zone_of(@hole.start)
+        or key == layout.zone_of(@block.end)
+        or key == layout.zone_of(@hole.end)
+        or key == layout.bin_of(@hole.end - @hole.start)
+        or (@block.end < @hole.end and key == layout.bin_of(@hole.end - @block.end)))
+  }
+
+  above = @merge().above()
+  var locks = Locks.only(layout.zone_of(@block.start))
+  locks.add(layout.zone_of(@hole.start))
+  locks.add(layout.zone_of(@block.end))
+  locks.add(layout.zone_of(@hole.end))
+  if not above.is_empty() { locks.add(layout.bin_of(above.size())) }
+  locks.add(layout.bin_of(@hole.size()))
+  locks
 }
 
 // A merge needs the most: four zones and three bins.

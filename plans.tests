@@ -21,3 +21,13 @@ test "a merge on both sides can take seven locks" {
 test "the zones inside a large block aren't locked" {
   expect Merge { block: span(0, 64), hole: span(0, 64) }.locks(four_zones()).keys() == [0, 3, 7]
 }
+
+test "a shrink that joins a hole can take six locks" {
+  shrink = Shrink { block: span(0, 40), hole: span(16, 48) }
+  expect shrink.kept() == span(0, 16) and shrink.merge().above() == span(40, 48)
+  expect shrink.locks(four_zones()).keys() == [0, 1, 2, 3, 4, 6]
+}
+
+test "a shrink with no hole after it locks only the new hole's bin" {
+  expect Shrink { block: span(0, 64), hole: span(8, 64) }.locks(four_zones()).keys() == [0, 3, 6]
+}
