@@ -50,7 +50,7 @@ pub fn new(capacity: Int, alignment: Int = 1, zones: Int = 32) -> List<Shard> fa
 }
 
 // Why a call did nothing.
-pub type Refusal = no_room | bad_size | not_allocated
+pub type Refusal = no_room | bad_size | not_allocated | too_large
 
 Refusal is Shown {
   fn text(self) -> Text {
@@ -58,18 +58,19 @@ Refusal is Shown {
       :no_room => "no hole is large enough"
       :bad_size => "a block has to have at least one byte"
       :not_allocated => "no block that's in use starts at that offset"
+      :too_large => "a shrink can't make a block larger"
     }
   }
 }
 
-pub type Outcome = allocated(Size) | freed | swapped(List<Size>) | refused(Refusal)
+pub type Outcome = allocated(Size) | freed | swapped(List<Size>) | shrunk | refused(Refusal)
 
 // How often calls had to repeat work because another call got in between their steps.
 // - `holes_lost`: a hole that an allocation or a swap had chosen was split or merged first.
 // - `holes_missed`: a hole that fit turned up behind a search, and was found by the last look that
 //   comes before a refusal.
-// - `neighbors_changed`: a free or a swap found other tags at a block's ends than it had planned
-//   for.
+// - `neighbors_changed`: a free, a swap or a shrink found other tags at a block's ends than it had
+//   planned for.
 pub data Contention { holes_lost: Int = 0, holes_missed: Int = 0, neighbors_changed: Int = 0 }
 
 internal spec fn Contention.total(self) -> Int { @holes_lost + @holes_missed + @neighbors_changed }
@@ -116,7 +117,7 @@ pub fn Client.allocate(edit self, size: Int) -> Size fails Refusal uses Heap {
   match @finish(steps.start_allocation(@layout, size)) {
     :allocated(offset) => offset
     :refused(refusal) => fail refusal
-    :freed => panic("an allocation frees nothing")
+    :freed | :shrunk => panic("an allocation frees nothing")
   }
 }
 
@@ -136,6 +137,30 @@ pub fn Client.free(edit self, offset: Int) fails Refusal uses Heap {
   }
 
   if @finish(steps.start_free(@layout, offset)) is :refused(refusal) { fail refusal }
+}
+
+// Leaves the block that starts at `offset` with `size` bytes, rounded up, whichever thread
+// allocated it. It stays where it is. The bytes that are cut off its end become a hole, or join the
+// one that follows them.
+//
+// Careful: as with a free, a stale offset is refused only until another block starts there.
+pub fn Client.shrink(edit self, offset: Int, size: Int) fails Refusal uses Heap {
+  claim before Client.finish(_, first) {
+    first == steps.start_shrink((old self).layout, offset, size)
+  }
+
+  claim if succeeds {
+    last Client.finish returned outcome and outcome is not :refused(_)
+  }
+
+  claim if fails refusal {
+    last Client.finish returned outcome and outcome == :refused(refusal)
+  }
+
+  // For taking turns it's one call.
+  claim Client.finish.calls.size == 1
+
+  if @finish(steps.start_shrink(@layout, offset, size)) is :refused(refusal) { fail refusal }
 }
 
 spec fn is_latest(first: Stage, stage: Stage) -> Bool {

@@ -55,6 +55,20 @@ pub fn Model.free(edit self, offset: Int) -> Outcome {
   :freed
 }
 
+// The block keeps its first `size` bytes, and any more that it takes to reach the alignment.
+pub fn Model.shrink(edit self, offset: Int, size: Int) -> Outcome {
+  if size < 1 { return :refused(:bad_size) }
+  if not @owners.has(offset) { return :refused(:not_allocated) }
+  if size > @owners.count(owner => owner == offset) { return :refused(:too_large) }
+  var end = offset + size
+  while end % @alignment != 0 { end += 1 }
+  for edit owner in @owners[end..] {
+    if owner == offset { owner = none }
+  }
+
+  :shrunk
+}
+
 // What a swap that runs alone does: it frees, and then allocates the largest size that's left, or
 // the first of those that tie, again and again. A refusal leaves the model as it was.
 pub fn Model.swap(edit self, offsets: [Int], sizes: [Int]) -> Outcome {

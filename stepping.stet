@@ -25,7 +25,10 @@ pub type Lock = zone(Int) | bin(Int)
 // A swap reads the tags of each block that it offers, searches the bins, and swaps. If it has found
 // no room, it takes a last look at the whole heap. After three repeats, it has a final try.
 //
-// Only a split, a merge, a swap or a final try changes the heap.
+// A shrink reads tags as a free does, and shrinks. If it has nothing to cut off, it ends at its
+// first read.
+//
+// Only a split, a merge, a swap, a final try or a shrink changes the heap.
 pub type Action =
   | search
   | search_all
@@ -36,6 +39,7 @@ pub type Action =
   | swap
   | last_look
   | final_try
+  | shrink
 
 // `was_contended` says that the step added to its call's contention counts.
 pub data Step { action: Action, locks: List<Lock>, was_contended: Bool }
@@ -115,9 +119,10 @@ fn Progress.next_action(self) -> Action? {
       :search(_) => :search
       :search_all(_) => :search_all
       :split(_) => :split
-      :read_start(_) => :read_start
-      :read_end(_) => :read_end
+      :read_start(_) | :read_to_shrink(_) => :read_start
+      :read_end(_) | :read_end_to_shrink(_) => :read_end
       :merge(_) => :merge
+      :shrink(_) => :shrink
       :done(_) => none
     }
     :swap(swap) => match swap.stage {

@@ -7,7 +7,7 @@
 
 import ./holes { Contention, Heap, Refusal }
 import ./layout { Layout }
-import ./plans { Merge, Span, Split }
+import ./plans { Merge, Shrink, Span, Split }
 
 // What a call does next.
 internal type Stage =
@@ -17,22 +17,30 @@ internal type Stage =
   | read_start(Size)
   | read_end(Merge)
   | merge(Merge)
+  | read_to_shrink(Trim)
+  | read_end_to_shrink(Shrink)
+  | shrink(Shrink)
   | done(Answer)
 
-// How an allocation or a free ends. An Outcome can hold a swap's list, and having one in a Stage
-// would make these calls 4% slower.
-internal type Answer = allocated(Size) | freed | refused(Refusal)
+// How an allocation, a free or a shrink ends. An Outcome can hold a swap's list, and having one in
+// a Stage would make these calls 4% slower.
+internal type Answer = allocated(Size) | freed | shrunk | refused(Refusal)
 
 pub fn Answer.outcome(self) -> holes.Outcome {
   match self {
     :allocated(offset) => :allocated(offset)
     :freed => :freed
+    :shrunk => :shrunk
     :refused(refusal) => :refused(refusal)
   }
 }
 
 // A search for `size` bytes, which has got as far as the bin with this key.
 internal data Search { size: Size, bin: Size }
+
+// A request to leave the block at `start` with `size` bytes. That's rounded up, unless it's larger
+// than the region.
+internal data Trim { start: Size, size: Int }
 
 pub fn start_allocation(layout: Layout, size: Int) -> Stage {
   if size < 1 { return :done(:refused(:bad_size)) }
@@ -42,6 +50,14 @@ pub fn start_allocation(layout: Layout, size: Int) -> Stage {
 
 pub fn start_free(layout: Layout, offset: Int) -> Stage {
   if 0 <= offset < layout.capacity { :read_start(offset) } else { :done(:refused(:not_allocated)) }
+}
+
+// A size that's too large for any block isn't refused yet, since a wrong offset comes first.
+pub fn start_shrink(layout: Layout, offset: Int, size: Int) -> Stage {
+  if size < 1 { return :done(:refused(:bad_size)) }
+  if not 0 <= offset < layout.capacity { return :done(:refused(:not_allocated)) }
+  rounded = if size > layout.capacity { size } else { layout.block_size(size) }
+  :read_to_shrink(Trim { start: offset, size: rounded })
 }
 
 // Takes one step, and returns the stage that follows.
@@ -77,6 +93,16 @@ pub fn advance(layout: Layout, stage: Stage, edit contention: Contention) -> Sta
       contention.neighbors_changed += 1
       :read_start(merge.block.start)
     }
+    :read_to_shrink(trim) => plan_shrink(layout, trim)
+    :read_end_to_shrink(shrink) => {
+      merge = Heap.extend(layout.zone_of(shrink.block.end), shrink.merge())
+      :shrink(Shrink { ..shrink, hole: merge.hole })
+    }
+    :shrink(shrink) => {
+      if commit_shrink(layout, shrink) { return :done(:shrunk) }
+      contention.neighbors_changed += 1
+      :read_to_shrink(Trim { start: shrink.block.start, size: shrink.kept().size() })
+    }
     :done(_) => panic("a call that's done has no next step")
   }
 }
@@ -91,6 +117,9 @@ pub fn locks_for(layout: Layout, stage: Stage) -> List<Size> {
     :read_start(start) => [layout.zone_of(start)]
     :read_end(merge) => [layout.zone_of(merge.block.end)]
     :merge(merge) => copy merge.locks(layout).keys()
+    :read_to_shrink(trim) => [layout.zone_of(trim.start)]
+    :read_end_to_shrink(shrink) => [layout.zone_of(shrink.block.end)]
+    :shrink(shrink) => copy shrink.locks(layout).keys()
     :done(_) => []
   }
 }
@@ -252,3 +281,35 @@ inline fn absorb(bin: Size, neighbor: Span) {
 }
 
 fn hole_is_missing() -> never { panic("a block that's tagged as free is in its bin") }
+
+// A shrink reads the tags that a free would, but has no use for the hole below its block.
+//
+// This is `simd` so that it isn't inlined, which would cost the other calls up to 1%.
+simd fn plan_shrink(layout: Layout, trim: Trim) -> Stage {
+  Merge { block, hole } = Heap.plan_merge(layout.zone_of(trim.start), layout, trim.start)
+    else return :done(:refused(:not_allocated))
+  if trim.size > block.size() { return :done(:refused(:too_large)) }
+  if trim.size == block.size() { return :done(:shrunk) }
+  shrink = Shrink { block, hole: Span { start: block.start + trim.size, end: hole.end } }
+  if crosses_zones(layout, block) { :read_end_to_shrink(shrink) } else { :shrink(shrink) }
+}
+
+// Returns false, and changes nothing, if the block or the hole above it isn't as planned.
+fn commit_shrink(layout: Layout, shrink: Shrink) -> Bool {
+  locks = shrink.locks(layout)
+  (block, split, merge) = (shrink.block, shrink.split(), shrink.merge())
+  atomic Heap[..locks.keys()] {
+    var current =
+      Heap.plan_merge(layout.zone_of(block.start), layout, block.start) else return false
+    if crosses_zones(layout, block) { current = Heap.extend(layout.zone_of(block.end), current) }
+    if current.block != block or current.above() != merge.above() { return false }
+
+    // The bytes that are kept are tagged as in use throughout.
+    Heap.split(layout.zone_of(block.start), split)
+    if crosses_zones(layout, split.block()) { Heap.split(layout.zone_of(split.cut), split) }
+    if crosses_zones(layout, split.rest()) { Heap.split(layout.zone_of(block.end), split) }
+    make_merge(layout, merge)
+  }
+
+  true
+}
