@@ -55,6 +55,7 @@ fn World.step_and_check(edit self, at: Size) {
   step = @calls[at].step() else panic("the call hasn't finished")
   changed = contents_by_lock().filter(part => not before.has(part)).map(part => part.0)
   outcome = @calls[at].outcome()
+  has_cut = outcome == :shrunk and step.action is :shrink
 
   // Locks are taken in order, and a change takes just those of what it changes.
   expect every i in 1..step.locks.size { rank(step.locks[i - 1]) < rank(step.locks[i]) }
@@ -62,7 +63,8 @@ fn World.step_and_check(edit self, at: Size) {
     // A swap can leave a zone or a bin as it found it.
     expect changed.all(lock => step.locks.has(lock))
   } else {
-    expect changed == if outcome is some(:allocated(_) | :freed) { step.locks } else { [] }
+    expect changed
+      == if outcome is some(:allocated(_) | :freed) or has_cut { step.locks } else { [] }
   }
 
   if @requests[at] is :swap(_, _) { check_swap_step(step, outcome, repeats_before) }
@@ -74,6 +76,7 @@ fn World.step_and_check(edit self, at: Size) {
     (:allocate(size), some(:allocated(offset))) => expect @model.give(offset, size)
     (:allocate(size), some(refusal)) => expect @model.allocate(size) == refusal
     (:free(offset), some(result)) => expect @model.free(offset) == result
+    (:shrink(offset, size), some(result)) => expect @model.shrink(offset, size) == result
     (:swap(offsets, sizes), some(:swapped(placed))) => {
       // One that has had the heap to itself gets just the rule's offsets.
       if step.action is :final_try
@@ -97,7 +100,7 @@ fn World.step_and_check(edit self, at: Size) {
 }
 
 fn has_succeeded(call: Call) -> Bool {
-  call.outcome() is some(:allocated(_) | :freed | :swapped(_))
+  call.outcome() is some(:allocated(_) | :freed | :swapped(_) | :shrunk)
 }
 
 fn repeats_of(call: Call) -> Int {

@@ -41,6 +41,21 @@ fn PlainHeap.free(edit self, offset: Size) {
   if at > 0 and @blocks[at - 1].is_free { @join_with_next(at - 1) }
 }
 
+fn PlainHeap.shrink(edit self, offset: Int, request: Size) -> Outcome {
+  if not @is_in_use(offset) { return :refused(:not_allocated) }
+  at = @blocks.partition_point(block => block.offset < offset)
+  if request > @blocks[at].size { return :refused(:too_large) }
+  size = request.ceil_div(@alignment) * @alignment
+  if size < @blocks[at].size {
+    rest = Block { offset: offset + size, size: @blocks[at].size - size, is_free: false }
+    @blocks[at].size = size
+    @blocks.insert(at + 1, rest)
+    @free(rest.offset)
+  }
+
+  :shrunk
+}
+
 fn PlainHeap.is_in_use(self, offset: Int) -> Bool {
   @blocks.any(block => block.offset == offset and not block.is_free)
 }
@@ -186,6 +201,7 @@ fn PlainHeap.follow(edit self, request: Request, outcome: Outcome) {
       for at in @largest_first(sizes) { @give(placed[at], sizes[at]) }
     }
     (:swap(offsets, sizes), _) => expect @swap(offsets, sizes) == outcome
+    (:shrink(offset, size), _) => expect @shrink(offset, size) == outcome
   }
 }
 
@@ -197,7 +213,7 @@ test "calls that overlap in a region of any scale get right answers" (seed: u32)
   (load, smallest) = any_load(doublings)
   whole = Block { offset: 0, size: load.capacity, is_free: true }
   var plain = PlainHeap { alignment: load.alignment, blocks: [whole] }
-  has_swaps = each(false, true)
+  (has_swaps, has_shrinks) = each((false, false), (true, false), (true, true))
   var rng = random.new(seed), calls = List<(Request, Call)?>.filled(8, none)
   with Heap = holes.new(load.capacity, load.alignment, load.zones) {
     for _ in 0..20 * load.rounds {
@@ -206,6 +222,9 @@ test "calls that overlap in a region of any scale get right answers" (seed: u32)
         request: Request = if has_swaps and rng.below(3) == 0 {
           sizes = List<Int>.filled_by(rng.below(6), _ => spread_size(edit rng, smallest, doublings))
           :swap(plain.any_offsets(edit rng, 4), sizes)
+        } else if has_shrinks and rng.below(3) == 0 {
+          block = plain.blocks[rng.below(plain.blocks.size)]
+          :shrink(block.offset, 1 + rng.below(min(block.size + block.size / 8, load.capacity)))
         } else if rng.below(2 * load.buffers) < plain.blocks.size {
           :free(plain.blocks[rng.below(plain.blocks.size)].offset)
         } else {

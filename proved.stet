@@ -25,7 +25,7 @@ fn run(layout: Layout, requests: [Request], schedule: [Size]) -> Whole {
   var heap = rules.new_heap(layout), calls = List<Progress>()
   for request in requests {
     calls.push(match request {
-      :allocate(_) | :free(_) => :single(start(heap, request))
+      :allocate(_) | :free(_) | :shrink(_, _) => :single(start(heap, request))
       :swap(offsets, sizes) => :swap(start_swap(heap, offsets, sizes))
     })
   }
@@ -73,6 +73,7 @@ fn start(heap: Whole, request: Request) -> Stage {
   match request {
     :allocate(size) => steps.start_allocation(heap.shape, size)
     :free(offset) => steps.start_free(heap.shape, offset)
+    :shrink(offset, size) => steps.start_shrink(heap.shape, offset, size)
     :swap(_, _) => panic("a swap has stages of its own")
   }
 }
@@ -91,6 +92,7 @@ fn step(edit heap: Whole, request: Request, stage: Stage) -> Stage {
   next = match stage {
     :split(split) => try_split(edit heap, split)
     :merge(merge) => try_merge(edit heap, merge)
+    :shrink(shrink) => advance(edit heap, :shrink(shrink))
     :search_all(size) => search_all(edit heap, size)
     else => look(edit heap, request, stage)
   }
@@ -149,8 +151,24 @@ spec fn is_right(request: Request, outcome: Answer, was: Whole, now: Whole) -> B
     (:free(offset), :refused(:not_allocated)) => has_same_blocks(was, now) and every block: Span {
       if is_block(was, block) { block.start != offset }
     }
+    (:shrink(offset, size), :shrunk) => is_cut_short(offset, size, was, now)
+    (:shrink(_, size), :refused(:bad_size)) => identical(now, was) and size < 1
+    (:shrink(offset, size), :refused(:not_allocated)) =>
+      identical(now, was) and size >= 1 and size_at(was, offset) == 0
+    (:shrink(offset, size), :refused(:too_large)) =>
+      identical(now, was) and 0 < size_at(was, offset) < size
     else => false
   }
+}
+
+// The block still starts at its offset, has the size asked for, and hasn't grown. No other block
+// has changed, come or gone.
+spec fn is_cut_short(offset: Int, size: Int, was: Whole, now: Whole) -> Bool {
+  is_block_for(was.shape, size, size_at(now, offset))
+    and size_at(now, offset) <= size_at(was, offset)
+    and every address: Size {
+      address == offset or size_at(now, address) == size_at(was, address)
+    }
 }
 
 // The new block is in the region, has no byte of one that's in use, and is the only change.
@@ -192,6 +210,14 @@ spec fn is_stage_of(layout: Layout, request: Request, stage: Stage) -> Bool {
       is_block_for(layout, size, split.block().size()) and split.hole.suits(layout)
     (:free(offset), :read_start(start)) => start == offset
     (:free(offset), :read_end(merge) | :merge(merge)) => merge.block.start == offset
+    (:shrink(offset, size), :read_to_shrink(trim)) => trim.start == offset
+      and if size > layout.capacity {
+        trim.size == size
+      } else {
+        is_block_for(layout, size, trim.size)
+      }
+    (:shrink(offset, size), :read_end_to_shrink(shrink) | :shrink(shrink)) =>
+      shrink.block.start == offset and is_block_for(layout, size, shrink.kept().size())
     else => false
   }
 }
@@ -200,7 +226,11 @@ spec fn is_stage_of(layout: Layout, request: Request, stage: Stage) -> Bool {
 fn look(edit heap: Whole, request: Request, stage: Stage) -> Stage {
   spec was = old heap
   proved require is_sound(was) and is_stage_of(was.shape, request, stage)
-  proved require stage is :search(_) | :read_start(_) | :read_end(_)
+  proved require stage is :search(_)
+    | :read_start(_)
+    | :read_end(_)
+    | :read_to_shrink(_)
+    | :read_end_to_shrink(_)
   claim is_unchanged(was, heap)
   claim if result is :done(outcome) {
     is_right(request, outcome, was, heap)
@@ -289,6 +319,7 @@ fn call_without_turns(requests: [Request]) uses Heap {
       :allocate(size) => _ = client.allocate(size) catch _ { continue }
       :free(offset) => client.free(offset) catch _ {}
       :swap(offsets, sizes) => _ = client.swap(offsets, sizes) catch _ { continue }
+      :shrink(offset, size) => client.shrink(offset, size) catch _ {}
     }
   }
 }

@@ -11,8 +11,9 @@ import ./pace
 import ./steps { Stage }
 import ./swaps { Swap }
 
-// A swap has the offsets to give back, and then the sizes wanted.
-pub type Request = allocate(Int) | free(Int) | swap(List<Int>, List<Int>)
+// A swap has the offsets to give back, and then the sizes wanted. A shrink has its block's offset,
+// and then the new size.
+pub type Request = allocate(Int) | free(Int) | swap(List<Int>, List<Int>) | shrink(Int, Int)
 
 // Zones and bins are each numbered from 0, and locks are taken in this order: zones before bins,
 // and lower numbers first.
@@ -72,6 +73,7 @@ pub fn Call.new(request: Request) -> Call uses Heap {
     :allocate(size) => :single(steps.start_allocation(layout, size))
     :free(offset) => :single(steps.start_free(layout, offset))
     :swap(offsets, sizes) => :swap(Swap(layout, offsets, sizes))
+    :shrink(offset, size) => :single(steps.start_shrink(layout, offset, size))
   }
 
   Call { layout, progress }

@@ -174,3 +174,57 @@ test "a swap that's dropped before its last step has changed nothing" {
 
   expect call.outcome() == :swapped([0, 40])
 }
+
+test "a shrink inside one zone locks no other" {
+  with Heap = holes.new(1024, alignment: 8, zones: 4) {
+    arrange(List.filled(64, 16), [])
+    run = replay([:shrink(16, 8)], [])
+    expect transcript(run) == ["0: read_start [zone 0]", "0: shrink [zone 0, bin 0]"]
+    expect run.outcomes == [:shrunk] and run.contention == [Contention {}]
+    expect holes.blocks().filter(block => block.is_free)
+      == [Block { offset: 24, size: 8, is_free: true }]
+  }
+}
+
+test "a shrink whose block has a new hole after it reads it again" {
+  arrange([32, 16, 16], [])
+  run = replay([:shrink(0, 16), :free(32)], [0, 0, 1, 1, 1])
+  expect transcript(run)[5..] == [
+    "0: shrink [zone 0, zone 1, zone 2, bin 1] (contended)",
+    "0: read_start [zone 0]",
+    "0: read_end [zone 2]",
+    "0: shrink [zone 0, zone 1, zone 2, zone 3, bin 1, bin 2]",
+  ]
+
+  expect run.outcomes == [:shrunk, :freed]
+  expect run.contention == [Contention { neighbors_changed: 1 }, Contention {}]
+}
+
+test "a shrink neither locks nor minds a new hole before its block" {
+  arrange([32, 32], [])
+  run = replay([:shrink(32, 16), :free(0)], [0, 0, 1, 1, 1])
+  expect transcript(run)[5..] == ["0: shrink [zone 2, zone 3, bin 1]"]
+  expect run.outcomes == [:shrunk, :freed]
+}
+
+test "a free whose block has been shrunk reads it again" {
+  arrange([32, 32], [])
+  run = replay([:free(0), :shrink(0, 8)], [0, 0, 1, 1, 1])
+  expect run.outcomes == [:freed, :shrunk]
+  expect run.contention == [Contention { neighbors_changed: 1 }, Contention {}]
+}
+
+test "a shrink that has nothing to cut off takes one step, or none if it's wrong on sight" {
+  arrange([32, 32], [])
+  run = replay([:shrink(8, 0), :shrink(64, 8), :shrink(0, 25), :shrink(0, 33), :shrink(8, 100)], [])
+  expect run.outcomes == [
+    :refused(:bad_size),
+    :refused(:not_allocated),
+    :shrunk,
+    :refused(:too_large),
+    :refused(:not_allocated),
+  ]
+
+  expect transcript(run)
+    == ["2: read_start [zone 0]", "3: read_start [zone 0]", "4: read_start [zone 0]"]
+}

@@ -24,7 +24,14 @@ fn Shape.each_other(self) -> Shape {
 // Tries each kind of request on each side of this heap's limits.
 fn Shape.each_request(self) -> Request {
   number = each(-1, 0, 1, @capacity(), @capacity() + 1)
-  each(Request.allocate(number), :free(number), :swap([number], [1]), :swap([], [number]))
+  each(
+    Request.allocate(number),
+    :free(number),
+    :swap([number], [1]),
+    :swap([], [number]),
+    :shrink(number, 1),
+    :shrink(0, number),
+  )
 }
 
 test "a Client on another heap gives no answer and changes nothing" (home: Shape, pairs: Pairs) {
@@ -45,6 +52,7 @@ test "a Client on another heap gives no answer and changes nothing" (home: Shape
         :allocate(size) => _ = client.allocate(size) catch _ { 0 }
         :free(offset) => client.free(offset) catch _ {}
         :swap(offsets, sizes) => _ = client.swap(offsets, sizes) catch _ { [] }
+        :shrink(offset, size) => client.shrink(offset, size) catch _ {}
       }
     }) fails tasks.StopReport { .. }
 
@@ -56,7 +64,8 @@ test "a Call on another heap takes no step, however far it had got" (home: Shape
   sim.allow_panics(1)
   (away, request) = (home.each_other(), home.each_request())
   stranger = with Heap = holes.new(home.capacity(), home.alignment, home.zones) {
-    _ = Client().allocate(1)
+    // A shrink only gets past its first step if its block has something to cut off.
+    _ = Client().allocate(if request is :shrink(_, _) { home.capacity() } else { 1 })
     var call = Call(request)
     for _ in 0..steps { _ = call.step() }
     call

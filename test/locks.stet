@@ -129,6 +129,7 @@ fn try_beside(scene: Scene, work: Work, keys: [Int], length: Duration) -> Bool? 
         (_, :allocate(size)) => _ = client.allocate(size) catch :no_room { 0 }
         (_, :free(offset)) => client.free(offset)
         (_, :swap(offsets, sizes)) => _ = client.swap(offsets, sizes) catch :no_room { [] }
+        (_, :shrink(offset, size)) => client.shrink(offset, size) catch :too_large {}
       }
 
       Times.note_work(Period { from, to: Clock.monotonic() })
