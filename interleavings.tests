@@ -68,6 +68,11 @@ fn World.step_and_check(edit self, at: Size) {
   }
 
   if @requests[at] is :swap(_, _) { check_swap_step(step, outcome, repeats_before) }
+  if @requests[at] is :shrink(_, _) {
+    expect step.was_contended == (step.action is :shrink and outcome is none)
+    expect @calls[at].contention.neighbors_changed == repeats_of(@calls[at])
+  }
+
   expect repeats_of(@calls[at]) == repeats_before + Int(step.was_contended)
 
   // The call's result is right for the heap as it is at the call's last step.
@@ -331,8 +336,95 @@ test "of a swap and a free that give back the same block, just one succeeds" {
   }
 }
 
+// Returns a shrink of each block or hole, to each size up to one more than it has.
+fn every_shrink(picture: Str) -> List<Request> {
+  drawn(picture).blocks().flat_map(block => {
+    List.filled_by(block.size + 1, size => Request.shrink(block.offset, size + 1))
+  })
+}
+
+test "every interleaving of a shrink with an allocation, a free or a shrink, on five bytes" {
+  set_time_limit(120s)
+  for picture in every_picture(5) {
+    shrinks = every_shrink(picture)
+    for i, shrink in shrinks {
+      for other in every_request(5) + shrinks[i..] { explore(picture, 3, [shrink, other]) }
+    }
+  }
+}
+
+test "every interleaving of a shrink with any two of those, on every heap of three bytes" {
+  set_time_limit(120s)
+  for picture in every_picture(3) {
+    shrinks = every_shrink(picture)
+    requests = shrinks + every_request(3)
+    for i, shrink in shrinks {
+      for j in i..requests.size {
+        for third in requests[j..] { explore(picture, 3, [shrink, requests[j], third]) }
+      }
+    }
+  }
+}
+
+test "every interleaving of a shrink with a swap, on every heap of four bytes" {
+  set_time_limit(120s)
+  for picture in every_picture(4) {
+    for swap in every_swap(starts_in(picture), 4) {
+      for shrink in every_shrink(picture) { explore(picture, 3, [shrink, swap]) }
+    }
+  }
+}
+
+test "a block is shrunk while it's freed, and its offset is given out again" {
+  explore("aaa..b", each(1, 2, 6), [:shrink(0, 2), :free(0), :allocate(each(1..=5))])
+}
+
+// Returns the outcomes in each state in which some call has finished, with none for any that
+// hasn't. Each was checked against the plain heap as it was then, which ties it to who finished
+// first.
+fn outcomes_in(worlds: [World]) -> Set<List<Outcome?>> {
+  outcomes = worlds.map(world => world.calls.map(call => call.outcome()))
+  Set.of(outcomes.filter(so_far => so_far.any(outcome => outcome is not none)))
+}
+
+test "an allocation gets what a shrink cuts off, unless it finishes first" {
+  worlds = worlds_of_64([32, 32], [:shrink(0, 16), :allocate(16)])
+
+  expect outcomes_in(worlds) == Set<List<Outcome?>>.of([
+    [:shrunk, none],
+    [:shrunk, :allocated(16)],
+    [none, :refused(:no_room)],
+    [:shrunk, :refused(:no_room)],
+  ])
+}
+
+test "a free succeeds beside a shrink of its block, which only does if it finishes first" {
+  worlds = worlds_of_64([32, 32], [:shrink(0, 8), :free(0)])
+  expect outcomes_in(worlds) == Set<List<Outcome?>>.of([
+    [:shrunk, none],
+    [:shrunk, :freed],
+    [none, :freed],
+    [:refused(:not_allocated), :freed],
+  ])
+
+  for world in worlds {
+    if world.calls[1].outcome() == :freed {
+      expect world.model.blocks() == [
+        Block { offset: 0, size: 32, is_free: true },
+        Block { offset: 32, size: 32, is_free: false },
+      ]
+    }
+  }
+}
+
 type Small = Int where 0 <= it <= 11
-type Event = allocate(Small) | free(Small) | swap(List<Small>, List<Small>) | step(Small, Small)
+
+type Event =
+  | allocate(Small)
+  | free(Small)
+  | swap(List<Small>, List<Small>)
+  | shrink(Small, Small)
+  | step(Small, Small)
 
 test "long runs with many calls in progress" (zones: Small, events: List<Event>) {
   var world = World { model: drawn("aab.ccc..d......"), requests: [], calls: [] }
@@ -348,6 +440,7 @@ test "long runs with many calls in progress" (zones: Small, events: List<Event>)
             sizes.first_items(3).map(size => size % 4 + 1),
           )
         )
+        :shrink(pick, size) => world.start(:shrink(world.offset_of(pick), size % 4 + 1))
         :step(pick, times) => for _ in 0..=times % 3 { _ = world.step_one(pick) }
       }
     }
