@@ -30,6 +30,16 @@ test "for taking turns, a swap of any size is one call" {
   expect Heap.report.calls.size == 1
 }
 
+test "for taking turns, a shrink is one call, whether or not it cuts anything off" {
+  var client = Client(takes_turns: true)
+  _ = Client().allocate(64)
+  cut = each(0, 1)
+  for calls in 1..=31 { client.shrink(0, 64 - cut * calls) }
+  expect Heap.report never called
+  client.shrink(0, 1)
+  expect Heap.report.calls.size == 1
+}
+
 test "a Client waits one pause for another that has stopped, and is then alone" {
   var first = Client(takes_turns: true), second = Client(takes_turns: true)
   make_calls(edit first, 32)
@@ -101,7 +111,15 @@ test "a free isn't held back by a Client that keeps asking for the room that it 
   }) is none
 }
 
-type Failure = no_room | too_large | bad_size | not_allocated | no_room_for_set | bad_set
+type Failure =
+  | no_room
+  | too_large
+  | bad_size
+  | not_allocated
+  | no_room_for_set
+  | bad_set
+  | cant_grow
+
 type Held = Int where 0 <= it <= 3
 type Tries = Int where 0 <= it <= 1000
 
@@ -115,6 +133,7 @@ fn try_in_vain(edit client: Client, held: Int, failure: Failure) {
     :not_allocated => expect client.free(63) fails :not_allocated
     :no_room_for_set => expect client.swap([], [32, 32]) fails :no_room
     :bad_set => expect client.swap([], [1, 0]) fails :bad_size
+    :cant_grow => expect client.shrink(0, 2) fails :too_large
   }
 
   for offset in offsets { client.free(offset) }

@@ -148,6 +148,37 @@ test "threads that keep swapping in a tight region are never refused, or count m
   }
 }
 
+test "no listing of the blocks, and no allocation, finds the bytes that a shrink keeps free" {
+  with Heap = holes.new(8, zones: each(1, 4)) {
+    expect Client().allocate(6) == 0
+    _ = simulate(only: [], () => cores.map([0, 1, 2], thread => match thread {
+      0 => for size in [5, 3] { Client().shrink(0, size) }
+      1 => expect Client().allocate(2) >= 3
+      else => {
+        blocks = holes.blocks()
+        expect blocks[0].offset == 0 and blocks[0].size is 3 | 5 | 6 and not blocks[0].is_free
+        expect blocks.sum(block => block.size) == 8
+        expect every i in 1..blocks.size { not (blocks[i - 1].is_free and blocks[i].is_free) }
+      }
+    }))
+  }
+}
+
+test "threads that shrink one block, and free the next, leave the smallest size and one hole" {
+  with Heap = holes.new(8, zones: each(1, 4)) {
+    expect Client().swap([], [6, 2]) == [0, 6]
+    _ = simulate(only: [], () => cores.map([0, 1, 2], thread => match thread {
+      0 => Client(takes_turns: true).shrink(0, 2)
+      1 => Client().shrink(0, 4) catch :too_large {}
+      else => Client().free(6)
+    }))
+
+    var model = Model(8, 1)
+    expect model.give(0, 2)
+    expect_heap_to_match(model)
+  }
+}
+
 fn repeats_of(client: Client) -> Int {
   client.contention.holes_lost
     + client.contention.holes_missed

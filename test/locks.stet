@@ -43,8 +43,8 @@ fn Scene.steps(self) -> List<Step> {
   }
 }
 
-// Frees and allocations of every shape, inside the second zone and across its edges. The sizes put
-// the holes in different bins, so that no key can stand in for another.
+// Frees, shrinks and allocations of every shape, inside the second zone and across its edges. The
+// sizes put the holes in different bins, so that no key can stand in for another.
 fn scenes() -> List<Scene> {
   var found = List<Scene>()
   for start in [33, 58, 63] {
@@ -52,6 +52,12 @@ fn scenes() -> List<Scene> {
       for size in [1, 10] {
         sizes: List<Int> = [start, below, size, above]
         found.push(Scene { sizes, freed: [1, 3], request: :free(start + below) })
+      }
+
+      // These cut off much, little and nothing, and the last is refused.
+      for size in [1, 9, 10, 11] {
+        request = Request.shrink(start + below, size)
+        found.push(Scene { sizes: [start, below, 10, above], freed: [1, 3], request })
       }
     }
 

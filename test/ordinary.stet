@@ -42,6 +42,7 @@ fn one_block_again_and_again() {
       var client = Client()
       for _ in 0..100 {
         if client.allocate(8) != 0 { panic("the block is at the start of the only hole") }
+        client.shrink(0, 4)
         client.free(0)
         _ = client.swap(client.swap([], [8, 8]), [])
       }

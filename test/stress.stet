@@ -1,7 +1,7 @@
 // Runs real threads on one heap, and panics if a rule breaks.
 
 import cores
-import holes { Block, Client, Heap }
+import holes { Block, Client, Contention, Heap }
 import random
 
 const threads = 8
@@ -43,8 +43,26 @@ fn swap_some(
   }
 }
 
+// Signs off only the bytes that are cut off, so the ledger notices if the others are given out.
+fn shrink_one(
+  edit client: Client,
+  thread: Int,
+  edit rng: random.Rng,
+  edit held: List<(Size, Size)>,
+) {
+  at = rng.below(held.size)
+  (offset, size) = held[at]
+  kept = rng.between(1, size)
+  Owners.pass(offset + kept, size - kept, thread, none)
+  client.shrink(offset, kept)
+  held[at] = (offset, kept)
+}
+
+// Which calls are made besides allocations and frees.
+data Mix { has_swaps: Bool, has_shrinks: Bool }
+
 // Allocates and frees at random, and ends with `max_held` blocks in use.
-fn churn(edit client: Client, thread: Int, has_swaps: Bool) {
+fn churn(edit client: Client, thread: Int, mix: Mix) {
   var rng = random.stream(1, thread), held = List<(Size, Size)>()
   for _ in 0..rounds {
     if held.size == max_held {
@@ -57,7 +75,8 @@ fn churn(edit client: Client, thread: Int, has_swaps: Bool) {
     offset = client.allocate(size)
     Owners.pass(offset, size, none, thread)
     held.push((offset, size))
-    if has_swaps and rng.below(4) == 0 { swap_some(edit client, thread, edit rng, edit held) }
+    if mix.has_swaps and rng.below(4) == 0 { swap_some(edit client, thread, edit rng, edit held) }
+    if mix.has_shrinks { shrink_one(edit client, thread, edit rng, edit held) }
   }
 }
 
@@ -66,11 +85,11 @@ fn check(is_true: Bool, rule: Str) {
 }
 
 // Ordinary Clients race, while those that take turns seldom overlap with one another.
-fn crowded_heap(zones: Int, turn_takers: Int, has_swaps: Bool) {
+fn crowded_heap(zones: Int, turn_takers: Int, mix: Mix) {
   with Heap = holes.new(capacity, zones: zones), Owners = Ledger {} {
     cores.each(threads, thread => {
       var client = Client(takes_turns: thread < turn_takers)
-      churn(edit client, thread, has_swaps)
+      churn(edit client, thread, mix)
       Console.print("{zones} zones, thread {thread}: {client.contention}")
     })
 
@@ -112,12 +131,42 @@ fn largest_heap(turn_takers: Int) {
   }
 }
 
+// Fills the largest region with buffers for the worst case. Then each is shrunk twice, by another
+// thread than its neighbors are.
+fn shrink_together(turn_takers: Int) {
+  count = 1 << 17
+  size = (1 << 56) / count
+  with Heap = holes.new(1 << 56, zones: 64) {
+    var loader = Client()
+    for _ in 0..count { _ = loader.allocate(size) }
+    cores.each(threads, thread => {
+      var client = Client(takes_turns: thread < turn_takers)
+      for i in thread..count by threads {
+        for kept in [size / 2, i + 1] { client.shrink(i * size, kept) }
+      }
+
+      check(client.contention == Contention {}, "shrinks of different blocks repeat no work")
+    })
+
+    expected = List.filled_by(count, i => i).flat_map(i => [
+      Block { offset: i * size, size: i + 1, is_free: false },
+      Block { offset: i * size + i + 1, size: size - i - 1, is_free: true },
+    ])
+
+    check(holes.blocks() == expected, "each block is where it was, with one hole after it")
+    free_together(expected.filter(block => not block.is_free), 1 << 56, turn_takers)
+  }
+}
+
 fn main() {
   for turn_takers in [0, threads / 2, threads] {
     for zones in [1, 5, 64] {
-      for has_swaps in [false, true] { crowded_heap(zones, turn_takers, has_swaps) }
+      for (has_swaps, has_shrinks) in [(false, false), (true, false), (true, true)] {
+        crowded_heap(zones, turn_takers, Mix { has_swaps, has_shrinks })
+      }
     }
 
     largest_heap(turn_takers)
+    shrink_together(turn_takers)
   }
 }
