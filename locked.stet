@@ -1,6 +1,6 @@
-// Proves that the `atomic` block of a split or a merge only calls the shards whose keys it names. A
-// call that breaks that panics, so the proof is that nothing panics, on shards that do nothing and
-// may answer anything. No program runs this.
+// Proves that the `atomic` block of a split, a merge or a shrink only calls the shards whose keys
+// it names. A call that breaks that panics, so the proof is that nothing panics, on shards that do
+// nothing and may answer anything. No program runs this.
 
 import ./holes { Contention, Heap }
 import ./layout { Layout }
@@ -39,7 +39,7 @@ AnyShard is Heap {
 }
 
 fn step(take shards: List<AnyShard>, layout: Layout, stage: Stage) -> Stage {
-  require shards.size > 0 and stage is not :done(_)
+  require shards.size > 0 and stage is not :done(_) | :shrink(_)
 
   // Of these, only the last search makes calls inside an `atomic` block. It loops over the list
   // that it has locked, and the prover can't follow a loop there, so its keys are checked as it
@@ -51,6 +51,15 @@ fn step(take shards: List<AnyShard>, layout: Layout, stage: Stage) -> Stage {
     steps.hole_is_missing,
     steps.search_all_bins,
   ]
+
+  var contention = Contention {}
+  with Heap = edit shards { steps.advance(layout, stage, edit contention) }
+}
+
+// This is the stage that `step` leaves out. The proof doesn't go through for all of them at once.
+fn shrink_step(take shards: List<AnyShard>, layout: Layout, stage: Stage) -> Stage {
+  require shards.size > 0 and stage is :shrink(_)
+  claim never panics except [steps.hole_is_missing]
 
   var contention = Contention {}
   with Heap = edit shards { steps.advance(layout, stage, edit contention) }

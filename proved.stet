@@ -1,5 +1,5 @@
-// Proves rules 1 to 4 of NOTES.md about the code that threads really run, `steps.advance`.
-// proved_swaps.stet adds the steps of a swap.
+// Proves rules 1 to 4, 11 and 12 of NOTES.md about the code that threads really run,
+// `steps.advance`. proved_swaps.stet adds the steps of a swap.
 //
 // Each step is proved for any sound heap, however stale its plan is. So the rules hold in every
 // interleaving of any number of calls, as long as no other thread can see a step half done. That's
@@ -11,7 +11,7 @@ import ./holes { Client, Contention, Heap, Outcome }
 import ./layout { Layout }
 import ./pace
 import ./placing { Order }
-import ./plans { Merge, Span, Split }
+import ./plans { Merge, Shrink, Span, Split }
 import ./rules { are_apart, is_block, is_hole, is_merged, is_sound, is_split, is_unchanged }
 import ./stepping { Progress, Request }
 import ./steps { Answer, Stage }
@@ -92,7 +92,7 @@ fn step(edit heap: Whole, request: Request, stage: Stage) -> Stage {
   next = match stage {
     :split(split) => try_split(edit heap, split)
     :merge(merge) => try_merge(edit heap, merge)
-    :shrink(shrink) => advance(edit heap, :shrink(shrink))
+    :shrink(shrink) => try_shrink(edit heap, shrink)
     :search_all(size) => search_all(edit heap, size)
     else => look(edit heap, request, stage)
   }
@@ -116,6 +116,8 @@ fn step(edit heap: Whole, request: Request, stage: Stage) -> Stage {
   } else {
     if stage is :merge(merge) and next is :done(_) {
       rules.merge_is_sound(was, heap, merge)
+    } else if stage is :shrink(shrink) and next is :done(_) {
+      rules.shrink_is_sound(was, heap, shrink)
     } else {
       rules.unchanged_is_sound(was, heap)
     }
@@ -242,6 +244,18 @@ fn look(edit heap: Whole, request: Request, stage: Stage) -> Stage {
     if is_hole(was, hole) { hole.suits(was.shape) }
   }
 
+  // Rounding a size up never makes it too large for a block that it fitted.
+  proof if request is :shrink(_, size)
+      and stage is :read_to_shrink(trim)
+      and size_at(was, trim.start) > 0 {
+    spec block = Span { start: trim.start, end: trim.start + size_at(was, trim.start) }
+    rules.no_byte_is_shared(was, block, block)
+    plans.has_aligned_size(was.shape, block)
+    if size <= was.shape.capacity {
+      rounding_skips_no_size(was.shape, size, trim.size, block.size())
+    }
+  }
+
   advance(edit heap, stage)
 }
 
@@ -278,6 +292,24 @@ fn try_merge(edit heap: Whole, merge: Merge) -> Stage {
   prove if not is_in_zone and was.agrees_with(merge) { heap.is_built() }
 
   next
+}
+
+fn try_shrink(edit heap: Whole, shrink: Shrink) -> Stage {
+  spec was = old heap
+  spec is_current = rules.calls_for(was, shrink)
+  proved require is_sound(was) and was.shape.is_aligned(shrink.kept().size())
+  claim if is_current { result == :done(:shrunk) }
+  claim if is_current { rules.is_shrunk(was, heap, shrink) }
+  claim if not is_current {
+    result is :read_to_shrink(trim)
+      and trim.start == shrink.block.start
+      and trim.size == shrink.kept().size()
+  }
+
+  claim if not is_current { is_unchanged(was, heap) }
+
+  proof rules.block_can_be_cut(heap, shrink)
+  advance(edit heap, :shrink(shrink))
 }
 
 fn search_all(edit heap: Whole, size: Size) -> Stage {

@@ -1,11 +1,12 @@
 // Says what a sound heap is, proves that it keeps rules 1 to 3 of NOTES.md, and proves that it's
-// still sound after a split or a merge. proved.stet shows that the real steps do nothing else.
+// still sound after a split, a merge or a shrink. proved.stet shows that the real steps do nothing
+// else.
 
 import ./layout { Layout }
-import ./plans { Merge, Span, Split }
+import ./plans { Merge, Shrink, Span, Split }
 import ./seams { Tag }
 import ./whole { Whole }
-import ./zone { after_merge, after_split, agrees_below }
+import ./zone { after_merge, after_split, agrees_above, agrees_below }
 
 // Whether a block that's in use has just these bytes.
 pub spec fn is_block(heap: Whole, span: Span) -> Bool {
@@ -228,6 +229,73 @@ pub proof fn merge_is_sound(was: Whole, now: Whole, merge: Merge) {
     if now.seam_at(address) is not none { is_joined(now, address) }
   } by {
     prove is_joined(was, address)
+  }
+
+  prove is_tiled(now)
+}
+
+// Whether the block is in use, and has the hole above it that the plan says.
+pub spec fn calls_for(heap: Whole, shrink: Shrink) -> Bool {
+  is_block(heap, shrink.block) and agrees_above(shrink.merge(), heap.seam_at(shrink.block.end))
+}
+
+// Whether `now` is `was` with just this shrink made, in every zone and bin.
+pub spec fn is_shrunk(was: Whole, now: Whole, shrink: Shrink) -> Bool {
+  now.shape == was.shape
+    and now.is_built()
+    and (every address: Size {
+      now.seam_at(address) == after_merge(
+        shrink.merge(),
+        address,
+        after_split(shrink.split(), address, was.seam_at(address)),
+      )
+    })
+    and every span: Span {
+      now.lists(span)
+        == (span == shrink.hole or (was.lists(span) and span != shrink.merge().above()))
+    }
+}
+
+// What a shrink can count on, if its block is still there.
+pub proof fn block_can_be_cut(heap: Whole, shrink: Shrink) {
+  require is_sound(heap), heap.shape.is_aligned(shrink.kept().size())
+  claim if is_block(heap, shrink.block) { heap.seam_at(shrink.block.end) is not none }
+  claim if calls_for(heap, shrink) {
+    shrink.hole.suits(heap.shape)
+      and shrink.block.suits(heap.shape)
+      and heap.seam_at(shrink.hole.start) is none
+      and not heap.lists(shrink.hole)
+      and heap.lists(shrink.merge().above()) == not shrink.merge().above().is_empty()
+  }
+
+  if calls_for(heap, shrink) {
+    prove is_joined(heap, shrink.block.start) and is_joined(heap, shrink.block.end)
+  }
+}
+
+pub proof fn shrink_is_sound(was: Whole, now: Whole, shrink: Shrink) {
+  require is_sound(was),
+    was.shape.is_aligned(shrink.kept().size()),
+    calls_for(was, shrink),
+    is_shrunk(was, now, shrink)
+  claim is_sound(now)
+  claim every span: Span {
+    is_block(now, span) == ((is_block(was, span) and span != shrink.block) or span == shrink.kept())
+  }
+
+  block_can_be_cut(was, shrink)
+  prove is_joined(was, shrink.block.start) and is_joined(was, shrink.block.end)
+  prove is_joined(was, shrink.hole.end)
+  prove every address: Size {
+    if shrink.block.start < address < shrink.hole.end and address != shrink.hole.start {
+      now.seam_at(address) is none
+    }
+  }
+
+  prove every address: Size {
+    if now.seam_at(address) is not none { is_joined(now, address) }
+  } by {
+    prove address == shrink.hole.start or is_joined(was, address)
   }
 
   prove is_tiled(now)

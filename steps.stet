@@ -40,7 +40,7 @@ internal data Search { size: Size, bin: Size }
 
 // A request to leave the block at `start` with `size` bytes. That's rounded up, unless it's larger
 // than the region.
-internal data Trim { start: Size, size: Int }
+internal data Trim { start: Size, size: Int } where size >= 1
 
 pub fn start_allocation(layout: Layout, size: Int) -> Stage {
   if size < 1 { return :done(:refused(:bad_size)) }
@@ -295,9 +295,18 @@ simd fn plan_shrink(layout: Layout, trim: Trim) -> Stage {
 }
 
 // Returns false, and changes nothing, if the block or the hole above it isn't as planned.
+// allow(slow-guard): each call's key is looked for among those held, which are six at most.
 fn commit_shrink(layout: Layout, shrink: Shrink) -> Bool {
   locks = shrink.locks(layout)
   (block, split, merge) = (shrink.block, shrink.split(), shrink.merge())
+
+  // These are for the proof in locked.stet too.
+  prove [block.start, split.cut, block.end, shrink.hole.end].all(
+    edge => locks.keys().has(layout.zone_of(edge))
+  )
+  prove [merge.above(), merge.hole].all(
+    hole => hole.is_empty() or locks.keys().has(layout.bin_of(hole.size()))
+  )
   atomic Heap[..locks.keys()] {
     var current =
       Heap.plan_merge(layout.zone_of(block.start), layout, block.start) else return false
