@@ -105,10 +105,13 @@ fn step(edit heap: Whole, request: Request, stage: Stage) -> Stage {
 
   proof if stage is :split(split) and next is :done(_) {
     rules.split_is_sound(was, heap, split)
+
+    // The new block lies in the region.
     rules.no_byte_is_shared(heap, split.block(), split.block())
     prove every block: Span {
       if is_block(was, block) { are_apart(block, split.hole) }
     } by {
+      // Its bytes were a hole's, so no block had them.
       rules.no_byte_is_shared(was, block, split.hole)
     }
 
@@ -128,6 +131,8 @@ fn step(edit heap: Whole, request: Request, stage: Stage) -> Stage {
       if is_hole(was, hole) and hole.size() < rounded { hole.size() < size }
     } by {
       plans.has_aligned_size(was.shape, hole)
+
+      // No hole's size lies between the request and its rounding.
       rounding_skips_no_size(was.shape, size, rounded, hole.size())
     }
   }
