@@ -25,15 +25,30 @@ fn main() {
 | `Client(takes_turns = false)` | Makes a thread's way into the heap. It's an ordinary Client unless it asks to take turns (see below), and stays that kind for life. |
 | `client.allocate(size)` | Returns the offset of a new block, or fails with `:no_room` or `:bad_size`. |
 | `client.free(offset)` | Frees any thread's block, or fails with `:not_allocated`. |
+| `client.shrink(offset, size)` | Cuts any thread's block short where it stands (see below). It fails with `:bad_size`, `:not_allocated` or `:too_large`. |
 | `client.swap(offsets, sizes)` | Gives back the blocks at `offsets` and returns the offsets of new ones, all or none (see below). It fails with `:bad_size`, `:not_allocated` or `:no_room`. |
 | `client.contention` | Counts the times that this client had to repeat work because of another: `holes_lost`, `holes_missed` and `neighbors_changed`. Waits aren't counted. |
 | `holes.blocks()` | Lists every block and hole as of one moment. |
 
-**Never free a block twice.** A stale free, or a stale offset in a swap, is refused only until another block starts at that offset. After that it frees the new block, which may be another thread's, and those bytes can be given out again while that thread is still using them. The heap can't tell from a plain offset, so the caller has to avoid this.
+**Never free a block twice.** A stale free, or a stale offset in a swap or a shrink, is refused only until another block starts at that offset. After that it frees or shrinks the new block, which may be another thread's, and those bytes can be given out again while that thread is still using them. The heap can't tell from a plain offset, so the caller has to avoid this.
 
 **The heap's own memory doesn't shrink after a peak.** Its tables keep the size that they needed for the most blocks, until the heap is dropped. That's small for thousands of buffers. But after two million blocks had come and gone, an empty heap still held about 110 MB, and `blocks` took about 0.1 s to list it, holding up splits and merges while it copied the tables.
 
 demo/main.stet is a longer example: `stet build demo/main.stet -o tmp/demo && tmp/demo`.
+
+## Shrinking a block
+A shrink gives back the end of a block. The block keeps its offset, so its contents stay where they are, and the bytes that it keeps are never free. It needs no room, so it works on a full heap.
+
+```stet
+offset = client.allocate(8 << 20)  // Enough for the worst case.
+client.shrink(offset, 3 << 20)     // The other 5 MiB can be given out at once.
+```
+
+- **The size is rounded up,** as an allocation's is. If that's what the block already has, the call succeeds and changes nothing.
+- **The bytes that are cut off become a hole,** or join the one that follows the block.
+- **A refusal changes nothing, and gives the first reason that applies:** `:bad_size` if the size is below 1, `:not_allocated` if the offset starts no block in use, and `:too_large` if the size is more than the block has.
+
+On one thread, shrinking each of 5,000 buffers takes about 1 ms in all, and two million take about 3 s.
 
 ## Swapping a set
 A swap replaces one set of blocks with another in a single step. No other thread can take the bytes in between or see part of the change, and after a refusal the old blocks are as they were. Either list may be empty, and neither has a limit. The new blocks are ordinary ones.
@@ -53,7 +68,7 @@ The blocks that are given back count as free, merged with each other and with th
 Swapping 10,000 blocks for 10,000 others, among as many holes, takes about 10 ms, and a million take about 2.5 s.
 
 ## Stepping
-`stepping.replay` runs the same code on one thread, in an order that you choose. A step is one holding of locks. Each item of the schedule says which call takes its next step, and the calls that remain then finish in turn. To decide as you go, make a `stepping.Call` for each request, and call its `step`. A request is `:allocate(size)`, `:free(offset)` or `:swap(offsets, sizes)`, and a swap that's made ends as `:swapped(new_offsets)`.
+`stepping.replay` runs the same code on one thread, in an order that you choose. A step is one holding of locks. Each item of the schedule says which call takes its next step, and the calls that remain then finish in turn. To decide as you go, make a `stepping.Call` for each request, and call its `step`. A request is `:allocate(size)`, `:free(offset)`, `:shrink(offset, size)` or `:swap(offsets, sizes)`. A shrink that succeeds ends as `:shrunk`, and a swap as `:swapped(new_offsets)`.
 
 ```stet
 import local/holes { Heap }
@@ -85,6 +100,8 @@ Each *zone* of addresses has a lock, and the size tags at the ends of its blocks
 
 A call looks around one lock at a time, and makes a plan. Then it takes the two to seven locks that the plan needs, checks that it still holds, and makes the whole change. If a neighbor changed in between, it starts again. So a hole that's being merged is never out of the bins for others to miss. It can still move to a bin that a search has passed, so a request is refused only after a last search that holds every bin that could serve it. steps.stet has all of this.
 
+A shrink reads the tags that a free would. Its last step divides the block and frees the end of it, under one holding of locks.
+
 A swap reads the tags of its blocks and passes over the bins once, one lock at a time, and works out its frees and allocations on paper (placing.stet). Then it takes all of their locks, checks the whole plan, and only then makes them (swaps.stet).
 
 ## Taking turns
@@ -94,7 +111,7 @@ An ordinary Client waits only for the locks that it needs, and is never held bac
 - **Don't ask in a thread that retries when it's refused.** It can hold back the very frees that it's waiting for.
 - **Don't ask in a thread that has a frame to finish.** One wait can be longer than the frame.
 
-Both kinds can share a heap, and free or swap each other's blocks. A swap counts as one call. Those that take turns wait only for one another. turns.stet has the rules, and NOTES.md the limits.
+Both kinds can share a heap, and free, shrink or swap each other's blocks. A shrink or a swap counts as one call. Those that take turns wait only for one another. turns.stet has the rules, and NOTES.md the limits.
 
 ## Speed
 bench/main.stet keeps replacing some 2,000 buffers of 64 KiB to 8 MiB in a region of 4 GiB, as in `stet build bench/main.stet -o tmp/bench && tmp/bench render 4 turns`. These are its times for 20 million calls in all. Each is the median of eight runs on a busy four-core virtual machine, where one run can take twice as long as another, so the times for one thread don't tell the kinds apart.
@@ -110,13 +127,15 @@ bench/main.stet keeps replacing some 2,000 buffers of 64 KiB to 8 MiB in a regio
 At 93%, one request in 110 is refused. A program with one thread is faster because Stet then skips its locks. When several take turns, over half of the running thread's time goes to taking and releasing them, and waiting keeps about one more core busy. The benchmark also has threads with work between their calls, a tiny heap and a million small blocks.
 
 ## What's proved, and what's tested
-**Proved about the whole heap,** for every layout, any number of allocations, frees and swaps, and any order of their steps (proved.stet, proved_swaps.stet and rules.stet):
+**Proved about the whole heap,** for every layout, any number of allocations, frees, shrinks and swaps, and any order of their steps (proved.stet, proved_swaps.stet and rules.stet):
 - `holes.new` makes just the layout that's asked for, and refuses only those that the table above rules out.
-- No byte is given out twice. A new block is the request rounded up to the alignment, lies in the region, and shares no byte with a block that's in use. A block stays in use until a free or a swap of its offset succeeds.
+- No byte is given out twice. A new block is the request rounded up to the alignment, lies in the region, and shares no byte with a block that's in use. A block stays in use until a free or a swap of its offset succeeds, and until then only a shrink of its offset takes bytes from it.
 - No byte is lost. Each is in a block or a hole, and when no block is in use the region is one hole.
 - No two holes touch, after any step.
 - An allocation is refused with `:no_room` only if no hole fits it at the call's last step, and any run of unused bytes is inside one hole. `:bad_size` and `:not_allocated` are just as true, and a refusal changes no block.
 - The bins list every hole once, and nothing else.
+- A shrink never moves its block, and the bytes that it keeps are in use after every one of its steps. If it succeeds, the block has the size asked for, rounded up, which is no more than it had, and no other block has changed.
+- A shrink that's refused changes no block or hole. Its reason is true at its last step, and none is given if an earlier one applies. It's never refused for lack of room.
 - A swap happens whole or not at all. Only its last step changes anything, and only if it succeeds. Then the blocks that it offered are gone, each size has a new block of its own at the offset returned for it, and no other block has changed.
 - A swap's `:bad_size` and `:not_allocated` are true at its last step, and no reason is given if an earlier one applies. That `:no_room` is true by the placing rule is only tested.
 
@@ -127,8 +146,8 @@ Those proofs follow the code that threads run, down through the zones, the table
 - They take the claims of Stet's own libraries as given, such as those of the bins' tree.
 
 **Proved about locks:**
-- The locks that a split or a merge plans are those of the zones at its edges and the bins of its holes, with no others. They're listed in the one fixed order, as are the last search's. That these are the locks that it really takes, and no more, is only tested, since no claim can speak of an `atomic` block's keys.
-- A lone split or merge touches only shards that it has locked (locked.stet). Taking locks without deadlock is the job of Stet's runtime.
+- The locks that a split, a merge or a shrink plans are those of the zones at its edges and the bins of its holes, with no others. They're listed in the one fixed order, as are the last search's. That these are the locks that it really takes, and no more, is only tested, since no claim can speak of an `atomic` block's keys.
+- A lone split or merge, or a shrink, touches only shards that it has locked (locked.stet). Taking locks without deadlock is the job of Stet's runtime.
 - Which locks a swap takes is only tested.
 
 **Proved about contention:** a swap adds at most three to its Client's counts, and once it has counted three, its next step is its last.
@@ -142,9 +161,10 @@ Those proofs follow the code that threads run, down through the zones, the table
 
 **Only tested,** besides the above: that a call that runs alone gets the best hole of all (it's proved for each bin), that a swap follows the placing rule, the list from `blocks`, what the contention counts count, that a replay gives the run that it should, that turns are shared fairly, and that nobody goes on waiting for a Client that's refused in more than 3 of each 32 calls.
 - Every interleaving of any two allocations or frees on any heap of five bytes, and of any three on three bytes, is compared with a plain heap after each step, as are generated longer runs. A split or a merge has to change just the zones and bins whose locks it reports.
+- So is every interleaving of a shrink with an allocation, a free or a shrink on five bytes, with any two of those on three, and with a swap on four. It too has to change just the zones and bins whose locks it reports.
 - So is every interleaving of a swap of up to two blocks for up to two, with a single call on four bytes, or with another such swap on three. The step that makes a swap has to report just the locks of its frees and allocations, unless it's a final try.
 - In test/locks.stet, a real thread holds locks while another tries each kind of step. The step has to wait for each lock that stepping reports, and for no other. An ordinary Client's 32nd call has to need no others either.
 - In test/ordinary.stet, a real thread holds the locks that are for turns, while ordinary Clients make thousands of calls. One is a loader that retries until another has freed its buffers.
 - Regions of up to 2^56 bytes, and the benchmark's, give the same offsets as a plain list of blocks. Calls that overlap in such regions are checked against it too.
-- Clients of each kind, and of both together, race on simulated cores, and on eight real threads in test/stress.stet, with and without swaps.
+- Clients of each kind, and of both together, race on simulated cores, and on eight real threads in test/stress.stet, with and without swaps and shrinks.
 - In test/swapping.stet, a real thread swaps 1,000 buffers 200 times beside three busy ones, and swaps of 10,000 blocks are timed.
