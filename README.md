@@ -128,38 +128,48 @@ At 93%, one request in 110 is refused. A program with one thread is faster becau
 
 ## What's proved, and what's tested
 **Proved about the whole heap,** for every layout, any number of allocations, frees, shrinks and swaps, and any order of their steps (proved.stet, proved_swaps.stet and rules.stet):
-- `holes.new` makes just the layout that's asked for, and refuses only those that the table above rules out.
-- No byte is given out twice. A new block is the request rounded up to the alignment, lies in the region, and shares no byte with a block that's in use. A block stays in use until a free or a swap of its offset succeeds, and until then only a shrink of its offset takes bytes from it.
+- `holes.new` uses the capacity, alignment and number of zones that are asked for, and refuses only those that the table of calls rules out.
+- No byte is given out twice. A new block is the request rounded up to the alignment, lies in the region, and shares no byte with a block that's in use.
+- A block stays in use until a free or a swap of its offset succeeds. Until then, only a shrink of its offset takes bytes from it.
 - No byte is lost. Each is in a block or a hole, and when no block is in use the region is one hole.
 - No two holes touch, after any step.
-- An allocation is refused with `:no_room` only if no hole fits it at the call's last step, and any run of unused bytes is inside one hole. `:bad_size` and `:not_allocated` are just as true, and a refusal changes no block.
 - The bins list every hole once, and nothing else.
-- A shrink never moves its block, and the bytes that it keeps are in use after every one of its steps. If it succeeds, the block has the size asked for, rounded up, which is no more than it had, and no other block has changed.
-- A shrink that's refused changes no block or hole. Its reason is true at its last step, and none is given if an earlier one applies. It's never refused for lack of room.
-- A swap happens whole or not at all. Only its last step changes anything, and only if it succeeds. Then the blocks that it offered are gone, each size has a new block of its own at the offset returned for it, and no other block has changed.
-- A swap's `:bad_size` and `:not_allocated` are true at its last step, and no reason is given if an earlier one applies. That `:no_room` is true by the placing rule is only tested.
+- An allocation is refused with `:no_room` only if no run of unused bytes is long enough, at the call's last step.
+- Any other reason for a refusal is true at the call's last step too, and is the first that applies. The exception is a swap's `:no_room`: that the placing rule really finds no room is only tested.
+- A refused call changes no block.
+- A shrink never moves its block or frees the bytes that it keeps, and is never refused for lack of room. If it succeeds, the block has the size asked for, rounded up, and hasn't grown. No other block has changed.
+- A swap happens whole or not at all, in its last step. If it succeeds, the blocks that it gave back are gone, each size has a new block of its own at the offset returned for it, and no other block has changed.
 
-Those proofs follow the code that threads run, down through the zones, the table of seams, the bins, the rack and the packing of a hole into a number. They stop in these places:
-- They take each step to be indivisible. They run on the real shards without their locks, through whole.stet, which stands in for Stet's list of providers. That a step holds its locks throughout is only tested.
-- They cover the steps that return. That no step panics or loops forever, and that calls finish, is only tested. In particular, each of a swap's frees and allocations is checked again as it's made, and would panic if its plan were wrong.
-- They take each Client and Call to have been made for this heap's layout, which is checked as it runs.
-- They take the claims of Stet's own libraries as given, such as those of the bins' tree.
+Those proofs are about the steps that threads really run, and the tables under them. They rely on these things, which they don't prove:
+- **Nobody sees a step half done.** The proofs leave out the locks. That a step holds its locks throughout is only tested.
+- **Each call finishes.** That no call panics or loops forever is only tested. A swap would panic if its plan were wrong, since it checks each free and allocation again as it makes it.
+- **The public calls use the steps rightly.** It's only tested that `holes.new` returns the same empty heap that the proofs start from, that `allocate` and `free` each make their request just once, and that stepping passes requests and outcomes on unchanged.
+- **Each Client and Call was made for a heap of this layout.** That's checked on every call.
+- **Stet's own libraries keep their claims.**
 
 **Proved about locks:**
-- The locks that a split, a merge or a shrink plans are those of the zones at its edges and the bins of its holes, with no others. They're listed in the one fixed order, as are the last search's. That these are the locks that it really takes, and no more, is only tested, since no claim can speak of an `atomic` block's keys.
-- A lone split or merge, or a shrink, touches only shards that it has locked (locked.stet). Taking locks without deadlock is the job of Stet's runtime.
-- Which locks a swap takes is only tested.
+- An allocation, a free or a shrink plans to lock only the zones at the edges of what it changes, and the bins of the holes that it changes. It lists them in the one fixed order, as does the last search before `:no_room`.
+- The step that makes that change touches only zones and bins that it has locked (locked.stet).
+
+It's only tested that a call takes the locks that it planned and no others, and which locks a swap takes. Taking them without deadlock is the job of Stet's runtime.
 
 **Proved about contention:** a swap adds at most three to its Client's counts, and once it has counted three, its next step is its last.
 
 **Proved about waiting for a turn:**
-- An ordinary Client never pauses, spins or naps for a turn, whatever its calls are and whatever other Clients do. It never reports to those that take turns, so they have nothing of its to wait for. `Client()` makes one, and no call changes a Client's kind. That it takes only the locks that its steps need is only tested.
-- A Client that takes turns waits only before the first step of every 32nd call, and only as turns.stet has just told it to. It isn't told to if no other such Client has finished a batch or taken over since its own last batch. A stepping Call never waits.
-- Whatever it's told, a call waits for fewer than 510 pauses, where a nap counts as ten, and a pause is 12,000 square roots. That isn't a limit in seconds, and it leaves out the time that a nap spends asleep behind other Clients' naps.
+- An ordinary Client never waits for a turn, whatever its calls are and whatever other Clients do. Those that take turns never hear of its calls, so they don't wait for it either. `Client()` makes an ordinary one, and no call changes a Client's kind.
+- A Client that takes turns waits for one only before every 32nd call. It doesn't wait then if, in the meantime, no other such Client has finished 32 calls or begun a turn.
+- A stepping Call never waits for a turn.
+- A wait for a turn is limited to some 500 pauses, each a fixed amount of work that takes about 0.1 ms. That isn't a limit in seconds, and it leaves out time spent asleep behind other Clients that are waiting.
 
-**Checked as it runs:** the last search, a swap and `blocks` touch only what they've locked, and a Client or a Call is used only with a heap of the layout that it was made for. Listing a hole twice panics too, unless its first entry is in the tree and the second would go in the rack, which only the proof rules out.
+**Checked as it runs,** with a panic if it's broken: the last search, a swap and `blocks` touch only what they've locked.
 
-**Only tested,** besides the above: that a call that runs alone gets the best hole of all (it's proved for each bin), that a swap follows the placing rule, the list from `blocks`, what the contention counts count, that a replay gives the run that it should, that turns are shared fairly, and that nobody goes on waiting for a Client that's refused in more than 3 of each 32 calls.
+**Only tested,** besides the above:
+- An allocation that runs alone gets the smallest hole that fits. Only its choice within one bin is proved.
+- A swap follows the placing rule.
+- `blocks` lists the heap as it is, `contention` counts what it should, and a replay follows its schedule.
+- Turns are shared fairly, and nobody goes on waiting for a Client that's refused in more than 3 of each 32 calls.
+
+**How it's tested:**
 - Every interleaving of any two allocations or frees on any heap of five bytes, and of any three on three bytes, is compared with a plain heap after each step, as are generated longer runs. A split or a merge has to change just the zones and bins whose locks it reports.
 - So is every interleaving of a shrink with an allocation, a free or a shrink on five bytes, with any two of those on three, and with a swap on four. It too has to change just the zones and bins whose locks it reports.
 - So is every interleaving of a swap of up to two blocks for up to two, with a single call on four bytes, or with another such swap on three. The step that makes a swap has to report just the locks of its frees and allocations, unless it's a final try.
