@@ -40,6 +40,14 @@ test "two allocations that choose the same hole get different bytes" {
   expect run.contention == [Contention { holes_lost: 1 }, Contention {}]
 }
 
+test "a schedule gives the same replay on twin heaps" {
+  runs = List.filled_by(2, _ => with Heap = holes.new(64, alignment: 8, zones: 4) {
+    replay([:allocate(32), :allocate(32)], [0, 0, 1, 1, 1, 0])
+  })
+
+  expect runs[0] == runs[1]
+}
+
 test "a hole that's about to be absorbed can still be allocated" {
   arrange([16, 16, 32], [16])
   run = replay([:free(0), :allocate(16)], [0, 0, 1, 1])

@@ -1,8 +1,9 @@
-// Uses a Client or a Call with a heap of another layout than the one that it was made for.
+// Uses a Client or a Call with another heap than the one that it was made for.
 
 import sim
 import tasks
-import ./holes { Client, Heap }
+import ./holes { Block, Client, Heap }
+import ./shard { Shard }
 import ./stepping { Call, Request }
 
 type Small = Int where 1 <= it <= 4
@@ -34,6 +35,25 @@ fn Shape.each_request(self) -> Request {
   )
 }
 
+fn expect_client_to_panic(stranger: Client, request: Request) {
+  expect tasks.isolated(() => {
+    var client = copy stranger
+    match request {
+      :allocate(size) => _ = client.allocate(size) catch _ { 0 }
+      :free(offset) => client.free(offset) catch _ {}
+      :swap(offsets, sizes) => _ = client.swap(offsets, sizes) catch _ { [] }
+      :shrink(offset, size) => client.shrink(offset, size) catch _ {}
+    }
+  }) fails tasks.StopReport { .. }
+}
+
+fn expect_step_to_panic(stranger: Call) {
+  expect tasks.isolated(() => {
+    var call = copy stranger
+    call.step()
+  }) fails tasks.StopReport { .. }
+}
+
 test "a Client on another heap gives no answer and changes nothing" (home: Shape, pairs: Pairs) {
   sim.allow_panics(1)
   (away, request) = (home.each_other(), home.each_request())
@@ -46,16 +66,7 @@ test "a Client on another heap gives no answer and changes nothing" (home: Shape
   with Heap = holes.new(away.capacity(), away.alignment, away.zones) {
     _ = Client().allocate(1)
     before = holes.blocks()
-    expect tasks.isolated(() => {
-      var client = copy stranger
-      match request {
-        :allocate(size) => _ = client.allocate(size) catch _ { 0 }
-        :free(offset) => client.free(offset) catch _ {}
-        :swap(offsets, sizes) => _ = client.swap(offsets, sizes) catch _ { [] }
-        :shrink(offset, size) => client.shrink(offset, size) catch _ {}
-      }
-    }) fails tasks.StopReport { .. }
-
+    expect_client_to_panic(stranger, request)
     expect holes.blocks() == before
   }
 }
@@ -74,11 +85,62 @@ test "a Call on another heap takes no step, however far it had got" (home: Shape
   with Heap = holes.new(away.capacity(), away.alignment, away.zones) {
     _ = Client().allocate(1)
     before = holes.blocks()
-    expect tasks.isolated(() => {
-      var call = copy stranger
-      call.step()
-    }) fails tasks.StopReport { .. }
-
+    expect_step_to_panic(stranger)
     expect holes.blocks() == before
   }
+}
+
+fn heap_of_64() -> List<Shard> { holes.new(64, alignment: 8, zones: 4) }
+
+fn used(offset: Size, size: Size) -> Block { Block { offset, size, is_free: false } }
+
+fn hole(offset: Size, size: Size) -> Block { Block { offset, size, is_free: true } }
+
+test "a Client panics on a twin of its heap, and still works on its own" {
+  sim.allow_panics(1)
+  request =
+    each(Request.free(0), :allocate(8), :allocate(0), :shrink(0, 8), :swap([0], [8]), :swap([], []))
+
+  with Heap = heap_of_64() {
+    var client = Client(takes_turns: each(false, true))
+    expect client.allocate(32) == 0
+    with Heap = heap_of_64() {
+      expect Client().allocate(16) == 0
+      expect_client_to_panic(client, request)
+      expect holes.blocks() == [used(0, 16), hole(16, 48)]
+    }
+
+    client.free(0)
+    expect holes.blocks() == [hole(0, 64)]
+  }
+}
+
+// Allocates a block of 32, and starts to free it.
+fn paused_free(steps: Int) -> Call {
+  expect Client().allocate(32) == 0
+  var call = Call(:free(0))
+  for _ in 0..steps { expect call.step() is not none }
+  call
+}
+
+fn expect_twin_to_stop(call: Call) {
+  with Heap = heap_of_64() {
+    expect Client().allocate(32) == 0
+    expect_step_to_panic(call)
+    expect holes.blocks() == [used(0, 32), hole(32, 32)]
+  }
+}
+
+test "a Call panics on a twin of its heap that has the same blocks" {
+  sim.allow_panics(1)
+  with Heap = heap_of_64() {
+    expect_twin_to_stop(paused_free(steps: each(0, 1)))
+    expect holes.blocks() == [used(0, 32), hole(32, 32)]
+  }
+}
+
+test "a Call panics on a twin that was made after its own heap was dropped" {
+  sim.allow_panics(1)
+  call = with Heap = heap_of_64() { paused_free(steps: each(0, 1)) }
+  expect_twin_to_stop(call)
 }
