@@ -1,5 +1,6 @@
 // Uses a Client or a Call with another heap than the one that it was made for.
 
+import cores
 import sim
 import tasks
 import ./holes { Block, Client, Heap }
@@ -13,9 +14,12 @@ data Shape { dozens: Small, alignment: Small, zones: Small }
 
 fn Shape.capacity(self) -> Int { 12 * @dozens }
 
-// Returns a shape that differs in just one way, so that no part of a layout goes uncompared.
+fn Shape.new_heap(self) -> List<Shard> { holes.new(@capacity(), @alignment, @zones) }
+
+// Returns the shape of another heap. It's the same, or differs in just one way.
 fn Shape.each_other(self) -> Shape {
   each(
+    self,
     Shape { ..self, dozens: @dozens % 4 + 1 },
     Shape { ..self, alignment: @alignment % 4 + 1 },
     Shape { ..self, zones: @zones % 4 + 1 },
@@ -30,6 +34,7 @@ fn Shape.each_request(self) -> Request {
     :free(number),
     :swap([number], [1]),
     :swap([], [number]),
+    :swap([], []),
     :shrink(number, 1),
     :shrink(0, number),
   )
@@ -57,13 +62,13 @@ fn expect_step_to_panic(stranger: Call) {
 test "a Client on another heap gives no answer and changes nothing" (home: Shape, pairs: Pairs) {
   sim.allow_panics(1)
   (away, request) = (home.each_other(), home.each_request())
-  stranger = with Heap = holes.new(home.capacity(), home.alignment, home.zones) {
+  stranger = with Heap = home.new_heap() {
     var client = Client(takes_turns: each(false, true))
     for _ in 0..pairs { client.free(client.allocate(1)) }
     client
   }
 
-  with Heap = holes.new(away.capacity(), away.alignment, away.zones) {
+  with Heap = away.new_heap() {
     _ = Client().allocate(1)
     before = holes.blocks()
     expect_client_to_panic(stranger, request)
@@ -74,7 +79,7 @@ test "a Client on another heap gives no answer and changes nothing" (home: Shape
 test "a Call on another heap takes no step, however far it had got" (home: Shape, steps: Steps) {
   sim.allow_panics(1)
   (away, request) = (home.each_other(), home.each_request())
-  stranger = with Heap = holes.new(home.capacity(), home.alignment, home.zones) {
+  stranger = with Heap = home.new_heap() {
     // A shrink only gets past its first step if its block has something to cut off.
     _ = Client().allocate(if request is :shrink(_, _) { home.capacity() } else { 1 })
     var call = Call(request)
@@ -82,11 +87,36 @@ test "a Call on another heap takes no step, however far it had got" (home: Shape
     call
   }
 
-  with Heap = holes.new(away.capacity(), away.alignment, away.zones) {
+  with Heap = away.new_heap() {
     _ = Client().allocate(1)
     before = holes.blocks()
     expect_step_to_panic(stranger)
     expect holes.blocks() == before
+  }
+}
+
+test "of any heaps, made on any threads, a Client or a Call works with just its own" (
+  shape: Shape,
+  threads: Small,
+) {
+  sim.allow_panics(1000)
+  heaps = cores
+    .map(List.filled(threads, shape), same => [same.new_heap(), same.new_heap()])
+    .flat_map(pair => pair.map(heap => heap))
+  for home in 0..heaps.size {
+    (client, call) = with Heap = copy heaps[home] { (Client(), Call(:allocate(1))) }
+    for at, heap in heaps {
+      with Heap = copy heap {
+        if at == home {
+          var own_client = copy client, own_call = copy call
+          expect own_client.allocate(1) == 0 and own_call.step() is not none
+        } else {
+          expect_client_to_panic(client, :allocate(1))
+          expect_step_to_panic(call)
+          expect holes.blocks() == [hole(0, shape.capacity())]
+        }
+      }
+    }
   }
 }
 
