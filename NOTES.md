@@ -17,6 +17,7 @@ These hold for any mix of ordinary Clients and those that take turns.
 10. A swap adds at most three to the contention counts. Once it has counted three, its next try is final.
 11. A shrink never moves a block, and the bytes that it keeps are never free, even briefly. No other block in use changes.
 12. A refused shrink changes nothing.
+13. A Client or a Call never changes, or answers for, a heap that it wasn't made for. A copy of a heap counts as that heap.
 
 ## Other rules
 - An allocation that runs alone gets the start of the smallest hole that fits, and the lowest of those that tie. One that overlaps others may get another hole that fits.
@@ -38,5 +39,5 @@ These hold for any mix of ordinary Clients and those that take turns.
 - Callers keep plain offsets, so a stale free, swap or shrink is refused only until a new block starts at that offset. Avoiding one is the caller's job, since the heap takes it to mean the new block.
 - The heap's own memory needn't shrink after a peak. A zone's table keeps the size that it needed for the most blocks that it ever had.
 - Programs add the package as `trusted`, since Stet lets no other package hold several locks with `atomic`.
-- Code can reach one heap at a time, which is that of the nearest `with`. A Client or a Call that's used with a heap of another layout panics.
+- Code can reach one heap at a time, which is that of the nearest `with`.
 - A replay fails if its schedule names a call that has finished or doesn't exist. The calls that had finished by then stay done.

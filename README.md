@@ -1,7 +1,7 @@
 # holes
 One heap of variable-size blocks that several threads allocate from and free to at once, for a region that's too tight to divide into private pools. It gives out offsets and never touches the region, so that can be a file or a GPU's memory, and all of its bytes can be used.
 
-Add it with `stet add DIR local/holes`, and write `trusted` at the end of its line in your package.stet. Only a trusted package may hold several locks at once. It uses no files, network or clock.
+Add it with `stet add DIR local/holes`, and write `trusted` at the end of its line in your package.stet. Only a trusted package may hold several locks at once. It uses no files, network or clock, and only `holes.new` uses `Random`.
 
 ```stet
 import cores
@@ -31,6 +31,8 @@ fn main() {
 | `holes.blocks()` | Lists every block and hole as of one moment. |
 
 **Never free a block twice.** A stale free, or a stale offset in a swap or a shrink, is refused only until another block starts at that offset. After that it frees or shrinks the new block, which may be another thread's, and those bytes can be given out again while that thread is still using them. The heap can't tell from a plain offset, so the caller has to avoid this.
+
+**A Client or a stepping Call works only with the heap that it was made for.** On any other, even one with the same layout, it panics and changes nothing. A copy of a heap counts as the same heap, so call `holes.new` for each one that you want kept apart. Heaps are told apart by 64 random bits, so a test that provides its own `Random` mustn't give two heaps the same ones.
 
 **The heap's own memory doesn't shrink after a peak.** Its tables keep the size that they needed for the most blocks, until the heap is dropped. That's small for thousands of buffers. But after two million blocks had come and gone, an empty heap still held about 110 MB, and `blocks` took about 0.1 s to list it, holding up splits and merges while it copied the tables.
 
@@ -144,7 +146,7 @@ Those proofs are about the steps that threads really run, and the tables under t
 - **Nobody sees a step half done.** The proofs leave out the locks. That a step holds its locks throughout is only tested.
 - **Each call finishes.** That no call panics or loops forever is only tested. A swap would panic if its plan were wrong, since it checks each free and allocation again as it makes it.
 - **The public calls use the steps rightly.** It's only tested that `holes.new` returns the same empty heap that the proofs start from, that `allocate` and `free` each make their request just once, and that stepping passes requests and outcomes on unchanged.
-- **Each Client and Call was made for a heap of this layout.** That's checked on every call.
+- **Each Client and Call was made for this heap.** That's checked on every call, by the layout and the heap's random number.
 - **Stet's own libraries keep their claims.**
 
 **Proved about locks:**
@@ -173,6 +175,7 @@ It's only tested that a call takes the locks that it planned and no others, and 
 - Every interleaving of any two allocations or frees on any heap of five bytes, and of any three on three bytes, is compared with a plain heap after each step, as are generated longer runs. A split or a merge has to change just the zones and bins whose locks it reports.
 - So is every interleaving of a shrink with an allocation, a free or a shrink on five bytes, with any two of those on three, and with a swap on four. It too has to change just the zones and bins whose locks it reports.
 - So is every interleaving of a swap of up to two blocks for up to two, with a single call on four bytes, or with another such swap on three. The step that makes a swap has to report just the locks of its frees and allocations, unless it's a final try.
+- Each kind of call, by either kind of Client or by a paused Call, is tried on other heaps, of the same layout and of others. It has to panic, and leave their blocks as they were.
 - In test/locks.stet, a real thread holds locks while another tries each kind of step. The step has to wait for each lock that stepping reports, and for no other. An ordinary Client's 32nd call has to need no others either.
 - In test/ordinary.stet, a real thread holds the locks that are for turns, while ordinary Clients make thousands of calls. One is a loader that retries until another has freed its buffers.
 - Regions of up to 2^56 bytes, and the benchmark's, give the same offsets as a plain list of blocks. Calls that overlap in such regions are checked against it too.

@@ -30,7 +30,11 @@ claim never uses Heap except [
 // Returns an empty heap for a region of `capacity` bytes, which has to be a multiple of
 // `alignment`. So will every block's offset and size be. The addresses are divided among `zones`
 // locks, which can be from 1 to 64.
-pub fn new(capacity: Int, alignment: Int = 1, zones: Int = 32) -> List<Shard> fails BadLayout {
+//
+// A Client or a stepping Call panics on any heap but its own, or a copy of its own. A random number
+// tells them apart.
+pub fn new(capacity: Int, alignment: Int = 1, zones: Int = 32) -> List<Shard> fails BadLayout
+    uses Random {
   // The heap has just the layout that was asked for, and only one that makes no sense is refused.
   claim succeeds
     == (1 <= capacity <= 1 << 56

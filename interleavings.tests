@@ -163,13 +163,15 @@ fn explore(picture: Str, zones: Int, requests: [Request]) {
 
 // Visits every state that the calls can reach, takes every step from it, and returns those states.
 fn worlds_from(model: Model, zones: Int, requests: [Request]) -> List<World> {
-  calls = with Heap = model.empty_heap(zones) { requests.map(r => Call(r)) }
+  // The calls only work on this heap, and on copies of it.
+  empty = model.empty_heap(zones)
+  calls = with Heap = copy empty { requests.map(r => Call(r)) }
   var seen: List<World> = [World { model, requests, calls }], next = 0
   while next < seen.size {
     for at in 0..requests.size {
       if seen[next].calls[at].outcome() is not none { continue }
       var world = copy seen[next]
-      with Heap = model.empty_heap(zones) {
+      with Heap = copy empty {
         arrange(world.model)
         world.step_and_check(at)
       }

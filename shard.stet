@@ -135,7 +135,7 @@ internal fn Shard.nap(edit self, _key: Int, naps_heard_of: Int) -> Int {
   if edit @part is :room(room) { room.nap(naps_heard_of) } else { panic("the key is the room's") }
 }
 
-// A caller with another layout would pick the wrong shards, so the first step of a call tests it.
+// A caller from another heap would pick the wrong shards or blocks, so each call tests this first.
 fn Shard.check_layout(self, layout: Layout) {
   if layout != @layout {
     panic("a Client is used only with the heap that it was made for")
