@@ -1,0 +1,57 @@
+#!/bin/sh
+# Adds the package to a new project, as README.md says to, and uses it from there. Stet lets this
+# project's own programs do some things that those can't, such as print any of its types.
+set -e
+package=$PWD
+project=$(mktemp -d)
+trap 'rm -rf "$project"' EXIT
+cd "$project"
+stet new . tool empty > /dev/null
+
+# This ends with a request to trust the package.
+stet add "$package" local/holes > added.txt 2>&1 || grep -q 'NOT TRUSTED' added.txt
+sed '/^package local\/holes /s/$/ trusted/' package.stet > trusted.txt
+mv trusted.txt package.stet
+
+# Builds and runs the program that's on standard input.
+run() {
+  cat > src/main.stet
+  stet build --dev -o tmp/main >&2
+  tmp/main
+}
+
+# Prints README.md's code block in the language $1 that has the number $2, counting from 1.
+block() {
+  awk -v fence='```'"$1" -v wanted="$2" '
+    /^```/ { is_wanted = $0 == fence && ++seen == wanted; next }
+    is_wanted' "$package/README.md"
+}
+
+block stet 4 | run > printed.txt
+block text 1 | diff - printed.txt
+test "$(wc -l < printed.txt)" -eq 9
+
+run > printed.txt <<'END'
+import local/holes { Heap }
+import local/holes/stepping { Request }
+
+fn main() {
+  with Heap = holes.new(64, alignment: 8, zones: 4) {
+    requests: List<Request> =
+      [:allocate(32), :shrink(0, 16), :swap([0], [8, 24]), :free(24), :allocate(64)]
+    run = stepping.replay(requests, [])
+    Console.print("{requests}\n{run.outcomes}\n{run.turns[0]}")
+    Console.print("{requests[2]}\n{run.outcomes[2]}")
+    Console.print("{stepping.replay([:free(8), :allocate(0)], [])}")
+  }
+}
+END
+
+diff - printed.txt <<'END'
+[allocate(32), shrink(0, 16), swap([0], [8, 24]), free(24), allocate(64)]
+[allocated(0), shrunk, swapped([24, 0]), freed, refused(no hole is large enough)]
+Turn { call: 0, step: search [bin 2] }
+swap([0], [8, 24])
+swapped([24, 0])
+Replay { outcomes: [refused(no block that's in use starts at that offset), refused(a block has to have at least one byte)], contention: [Contention { holes_lost: 0, holes_missed: 0, neighbors_changed: 0 }, Contention { holes_lost: 0, holes_missed: 0, neighbors_changed: 0 }], turns: [Turn { call: 0, step: read_start [zone 0] }] }
+END
