@@ -27,9 +27,32 @@ block() {
     is_wanted' "$package/README.md"
 }
 
-block stet 4 | run > printed.txt
-block text 1 | diff - printed.txt
-test "$(wc -l < printed.txt)" -eq 9
+# Every type that a caller can name has to print, apart from the two handles.
+{
+  printf 'import local/holes\nimport local/holes/stepping\nfn main() {}\n'
+  for module in holes stepping; do
+    for type in $(awk '/^pub (type|data) / { print $3 }' "$package/$module.stet"); do
+      case $type in Client | Call) continue ;; esac
+      echo "pub fn show_$(echo "$type" | tr A-Z a-z)(it: $module.$type) -> Text { \"{it}\" }"
+    done
+  done
+} | run
+
+# Every example in README.md has to run. One that's only a few statements gets a heap and a Client.
+for number in $(seq "$(grep -c '^```stet$' "$package/README.md")"); do
+  if block stet "$number" | grep -q '^fn main'; then
+    block stet "$number"
+  else
+    printf 'import local/holes { Client, Heap }\nfn main() {\n'
+    printf '  with Heap = holes.new(1 << 30, alignment: 256) {\n    var client = Client()\n'
+    block stet "$number" | sed 's/^/    /'
+    printf '  }\n}\n'
+  fi | run > "example$number.txt"
+done
+
+test "$(grep -c '^thread [0-3] had offset [0-9]*, with Contention {' example1.txt)" -eq 4
+test "$(wc -l < example4.txt)" -eq 9
+block text 1 | diff - example4.txt
 
 run > printed.txt <<'END'
 import local/holes { Heap }
