@@ -70,7 +70,7 @@ The blocks that are given back count as free, merged with each other and with th
 Swapping 10,000 blocks for 10,000 others, among as many holes, takes about 10 ms, and a million take about 2.5 s.
 
 ## Stepping
-`stepping.replay` runs the same code on one thread, in an order that you choose. A step is one holding of locks. Each item of the schedule says which call takes its next step, and the calls that remain then finish in turn. To decide as you go, make a `stepping.Call` for each request, and call its `step`. A request is `:allocate(size)`, `:free(offset)`, `:shrink(offset, size)` or `:swap(offsets, sizes)`. A shrink that succeeds ends as `:shrunk`, and a swap as `:swapped(new_offsets)`.
+`stepping.replay` runs the same code on one thread, in an order that you choose. A step is one holding of locks. Each item of the schedule says which call takes its next step, and the calls that remain then finish in turn. To decide as you go, make a `stepping.Call` for each request, and call its `step`. A request is `:allocate(size)`, `:free(offset)`, `:shrink(offset, size)` or `:swap(offsets, sizes)`. A shrink that succeeds ends as `:shrunk`, and a swap as `:swapped(new_offsets)`. Requests, outcomes, turns and whole replays can all be printed.
 
 ```stet
 import local/holes { Heap }
@@ -181,3 +181,4 @@ It's only tested that a call takes the locks that it planned and no others, and 
 - Regions of up to 2^56 bytes, and the benchmark's, give the same offsets as a plain list of blocks. Calls that overlap in such regions are checked against it too.
 - Clients of each kind, and of both together, race on simulated cores, and on eight real threads in test/stress.stet, with and without swaps and shrinks.
 - In test/swapping.stet, a real thread swaps 1,000 buffers 200 times beside three busy ones, and swaps of 10,000 blocks are timed.
+- test/caller.sh adds the package to a new project. There it runs this page's examples, and checks that every public type but `Client` and `Call` can be printed.

@@ -69,6 +69,19 @@ Refusal is Shown {
 
 pub type Outcome = allocated(Size) | freed | swapped(List<Size>) | shrunk | refused(Refusal)
 
+// Stet won't print another package's type by its parts if it holds a list, so this spells them out.
+Outcome is Shown {
+  fn text(self) -> Text {
+    match self {
+      :allocated(offset) => "allocated({offset})"
+      :freed => "freed"
+      :swapped(offsets) => "swapped({offsets})"
+      :shrunk => "shrunk"
+      :refused(refusal) => "refused({refusal})"
+    }
+  }
+}
+
 // How often calls had to repeat work because another call got in between their steps.
 // - `holes_lost`: a hole that an allocation or a swap had chosen was split or merged first.
 // - `holes_missed`: a hole that fit turned up behind a search, and was found by the last look that

@@ -15,6 +15,19 @@ import ./swaps { Swap }
 // and then the new size.
 pub type Request = allocate(Int) | free(Int) | swap(List<Int>, List<Int>) | shrink(Int, Int)
 
+// Stet won't print another package's type by its parts if it holds a list. So this spells them out,
+// as do the lines for Replay and Turn.
+Request is Shown {
+  fn text(self) -> Text {
+    match self {
+      :allocate(size) => "allocate({size})"
+      :free(offset) => "free({offset})"
+      :swap(offsets, sizes) => "swap({offsets}, {sizes})"
+      :shrink(offset, size) => "shrink({offset}, {size})"
+    }
+  }
+}
+
 // Zones and bins are each numbered from 0, and locks are taken in this order: zones before bins,
 // and lower numbers first.
 pub type Lock = zone(Int) | bin(Int)
@@ -146,8 +159,18 @@ fn lock_with(layout: Layout, key: Size) -> Lock {
 // What happened in a replay. `outcomes` and `contention` have an item for each request.
 pub data Replay { outcomes: List<Outcome>, contention: List<Contention>, turns: List<Turn> }
 
+Replay is Shown {
+  fn text(self) -> Text {
+    "Replay \{ outcomes: {@outcomes}, contention: {@contention}, turns: {@turns} }"
+  }
+}
+
 // A step, and the position of the request whose call took it.
 pub data Turn { call: Size, step: Step }
+
+Turn is Shown {
+  fn text(self) -> Text { "Turn \{ call: {@call}, step: {@step} }" }
+}
 
 // The schedule's item at `position` names a call that doesn't exist, or one that had finished.
 pub data BadSchedule { position: Size }
