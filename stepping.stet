@@ -173,7 +173,7 @@ Turn is Shown {
 }
 
 // The schedule's item at `position` names a call that doesn't exist, or one that had finished.
-pub data BadSchedule { position: Size }
+pub data BadSchedule { position: Size, outcomes: List<Outcome?> = [] }
 
 BadSchedule is Shown {
   fn text(self) -> Text {

@@ -76,9 +76,36 @@ test "of two frees of one block, only the first to merge succeeds" {
 }
 
 test "a schedule can only name calls that have a step left" {
-  expect replay([:allocate(64)], [each(-1, 1)]) fails BadSchedule { position: 0 }
-  expect replay([:allocate(0)], [0]) fails BadSchedule { position: 0 }
-  expect replay([:allocate(64)], [0, 0, 0]) fails BadSchedule { position: 2 }
+  expect replay([:allocate(64)], [each(-1, 1)]) fails BadSchedule { position: 0, .. }
+  expect replay([:allocate(0)], [0]) fails BadSchedule { position: 0, .. }
+  expect replay([:allocate(64)], [0, 0, 0]) fails BadSchedule { position: 2, .. }
+}
+
+fn failure_of(requests: [Request], schedule: [Int]) -> BadSchedule {
+  _ = replay(requests, schedule) catch failure { return failure }
+  panic("the schedule is bad")
+}
+
+test "a failed replay gives the offset of an allocation that had finished" {
+  failure = failure_of([:allocate(64)], [0, 0, 0])
+  expect failure == BadSchedule { position: 2, outcomes: [:allocated(0)] }
+  expect "{failure}" == "item 2 of the schedule isn't a call with a step left"
+  Client().free(0)
+  expect holes.blocks() == [Block { offset: 0, size: 64, is_free: true }]
+}
+
+test "a failed replay gives none for a call that hadn't finished" {
+  expect failure_of([:allocate(64)], [0, -1]) == BadSchedule { position: 1, outcomes: [none] }
+  expect holes.blocks() == [Block { offset: 0, size: 64, is_free: true }]
+}
+
+test "a failed replay has an item for each request, and a call with no steps has finished" {
+  expect failure_of([:allocate(16), :allocate(16), :allocate(0)], [0, 0, 0, 0, 1, 7])
+    == BadSchedule { position: 5, outcomes: [:allocated(0), none, :refused(:bad_size)] }
+  expect holes.blocks() == [
+    Block { offset: 0, size: 16, is_free: false },
+    Block { offset: 16, size: 48, is_free: true },
+  ]
 }
 
 test "a call that's dropped before its last step has changed nothing" {
