@@ -186,6 +186,10 @@ BadSchedule is Shown {
 //
 // If this fails, the calls that had finished stay done, and the others have changed nothing.
 pub fn replay(requests: [Request], schedule: [Int]) -> Replay fails BadSchedule uses Heap {
+  // However it ends, it has an item for each request.
+  claim if succeeds { result.outcomes.size == requests.size }
+  claim if fails failure { failure.outcomes.size == requests.size }
+
   var calls = requests.map(request => Call(request)), turns = List<Turn>()
   for position, call in schedule {
     if not 0 <= call < calls.size { fail BadSchedule { position } }

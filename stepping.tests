@@ -108,6 +108,58 @@ test "a failed replay has an item for each request, and a call with no steps has
   ]
 }
 
+type Small = Int where 0 <= it <= 8
+data Draw { kind: u8, first: Small, second: Small }
+
+fn Draw.request(self) -> Request {
+  (first, second) = (8 * @first, 4 * @second)
+  match @kind % 4 {
+    0 => :allocate(second)
+    1 => :free(first)
+    2 => :shrink(first, second)
+    else => :swap([first], [second, 8])
+  }
+}
+
+test "wherever a replay fails, it gives every finished call's outcome, and so every new block" (
+  draws: List<Draw>,
+  picks: List<u8>,
+) {
+  requests = draws.map(draw => draw.request())
+  sizes: List<Int> = [16, 8, 8]
+
+  // A good start of a schedule is stepped by hand, on a heap of its own.
+  var schedule = List<Int>()
+  (outcomes, blocks) = with Heap = holes.new(64, alignment: 8, zones: 4) {
+    arrange(sizes, [])
+    var calls = requests.map(request => Call(request))
+    for pick in picks {
+      call = Int(pick) % (calls.size + 1)
+      while call < calls.size and calls[call].step() is not none {
+        schedule.push(call)
+        if schedule.size % 4 == 0 { break }
+      }
+    }
+
+    (calls.map(call => call.outcome()), holes.blocks())
+  }
+
+  arrange(sizes, [])
+  bad_item = each(-1, requests.size, outcomes.find_where(outcome => outcome is not none) else -1)
+  failure = failure_of(requests, schedule + [bad_item, 0])
+  expect failure == BadSchedule { position: schedule.size, outcomes }
+  expect holes.blocks() == blocks
+
+  // No block is left that the caller hasn't heard of.
+  var known: List<Size> = [0, 16, 24]
+  for outcome in failure.outcomes {
+    if outcome is some(:allocated(offset)) { known.push(offset) }
+    if outcome is some(:swapped(offsets)) { known.extend(offsets) }
+  }
+
+  expect holes.blocks().all(block => block.is_free or known.has(block.offset))
+}
+
 test "a call that's dropped before its last step has changed nothing" {
   var call = Call(:allocate(64))
   expect call.step()?.action == :search and call.outcome() is none
