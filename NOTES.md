@@ -18,6 +18,7 @@ These hold for any mix of ordinary Clients and those that take turns.
 11. A shrink never moves a block, and the bytes that it keeps are never free, even briefly. No other block in use changes.
 12. A refused shrink changes nothing.
 13. A Client or a Call never changes, or answers for, a heap that it wasn't made for. A copy of a heap counts as that heap.
+14. A replay gives the outcome of every call that it finished, even when it fails.
 
 ## Other rules
 - An allocation that runs alone gets the start of the smallest hole that fits, and the lowest of those that tie. One that overlaps others may get another hole that fits.
@@ -40,4 +41,3 @@ These hold for any mix of ordinary Clients and those that take turns.
 - The heap's own memory needn't shrink after a peak. A zone's table keeps the size that it needed for the most blocks that it ever had.
 - Programs add the package as `trusted`, since Stet lets no other package hold several locks with `atomic`.
 - Code can reach one heap at a time, which is that of the nearest `with`.
-- A replay fails if its schedule names a call that has finished or doesn't exist. The calls that had finished by then stay done.

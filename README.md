@@ -97,6 +97,8 @@ fn main() {
 [allocated(32), allocated(0)]
 ```
 
+A replay fails with a `BadSchedule` if its schedule names a call that has finished or doesn't exist. `position` says which item that was. The calls that had finished stay done, and the others have changed nothing. `outcomes` has an item for each request, in order: its outcome if its call had finished, and none if it hadn't. A call that needs no steps has finished.
+
 ## How it works
 Each *zone* of addresses has a lock, and the size tags at the ends of its blocks. Each *bin* has a lock, and the holes of one power of two in size. Locks are taken zones first, by address, and then bins, by size.
 
@@ -168,7 +170,7 @@ It's only tested that a call takes the locks that it planned and no others, and 
 **Only tested,** besides the above:
 - An allocation that runs alone gets the smallest hole that fits. Only its choice within one bin is proved.
 - A swap follows the placing rule.
-- `blocks` lists the heap as it is, `contention` counts what it should, and a replay follows its schedule.
+- `blocks` lists the heap as it is, `contention` counts what it should, and a replay follows its schedule and gives each finished call's outcome, even when it fails. Only that it has an item for each request is proved.
 - Turns are shared fairly, and nobody goes on waiting for a Client that's refused in more than 3 of each 32 calls.
 
 **How it's tested:**

@@ -173,7 +173,8 @@ Turn is Shown {
 }
 
 // The schedule's item at `position` names a call that doesn't exist, or one that had finished.
-pub data BadSchedule { position: Size, outcomes: List<Outcome?> = [] }
+// `outcomes` has an item for each request, which is none if its call hadn't finished by then.
+pub data BadSchedule { position: Size, outcomes: List<Outcome?> }
 
 BadSchedule is Shown {
   fn text(self) -> Text {
@@ -184,7 +185,8 @@ BadSchedule is Shown {
 // Starts a call for each request. Each item of `schedule` is the position of the request whose call
 // takes the next step. After the last, any calls that remain run to their ends, one after another.
 //
-// If this fails, the calls that had finished stay done, and the others have changed nothing.
+// If this fails, the calls that had finished stay done, and the failure has their outcomes. The
+// others have changed nothing.
 pub fn replay(requests: [Request], schedule: [Int]) -> Replay fails BadSchedule uses Heap {
   // However it ends, it has an item for each request.
   claim if succeeds { result.outcomes.size == requests.size }
@@ -192,8 +194,9 @@ pub fn replay(requests: [Request], schedule: [Int]) -> Replay fails BadSchedule 
 
   var calls = requests.map(request => Call(request)), turns = List<Turn>()
   for position, call in schedule {
-    if not 0 <= call < calls.size { fail BadSchedule { position } }
-    turns.push(Turn { call, step: calls[call].step() else fail BadSchedule { position } })
+    next = if 0 <= call < calls.size { calls[call].step() } else { none }
+    step = next else fail BadSchedule { position, outcomes: calls.map(other => other.outcome()) }
+    turns.push(Turn { call, step })
   }
 
   for call in 0..calls.size {
