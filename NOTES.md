@@ -19,6 +19,8 @@ These hold for any mix of ordinary Clients and those that take turns.
 12. A refused shrink changes nothing.
 13. A Client or a Call never changes, or answers for, a heap that it wasn't made for. A copy of a heap counts as that heap.
 14. A replay gives the outcome of every call that it finished, even when it fails.
+15. A call that's cut off has happened whole or not at all.
+16. README.md's examples work as shown in a program that adds the package.
 
 ## Other rules
 - An allocation that runs alone gets the start of the smallest hole that fits, and the lowest of those that tie. One that overlaps others may get another hole that fits.

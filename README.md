@@ -32,6 +32,10 @@ fn main() {
 
 **Never free a block twice.** A stale free, or a stale offset in a swap or a shrink, is refused only until another block starts at that offset. After that it frees or shrinks the new block, which may be another thread's, and those bytes can be given out again while that thread is still using them. The heap can't tell from a plain offset, so the caller has to avoid this.
 
+**A call that's cut off has happened whole or not at all, and its caller isn't told which.** A limit on a job's processor time or memory can stop a call before it has made its change, or after that and before it returns. The heap stays sound, and other threads can go on using it.
+- **Don't use the offsets that such a call was giving back,** even to free them in a cleanup. If the free or the swap happened, they're stale. Nor may you use the bytes that a shrink was cutting off.
+- **Blocks can stay in use with no owner.** Those are the new blocks if the call happened, since their offsets were never returned, and the old ones if it didn't. `holes.blocks()` lists them, but can't say whose a block is. So free them only once you've accounted for every other block.
+
 **A Client or a stepping Call works only with the heap that it was made for.** On any other, even one with the same layout, it panics and changes nothing. A copy of a heap counts as the same heap, so call `holes.new` for each one that you want kept apart. Heaps are told apart by 64 random bits, so a test that provides its own `Random` mustn't give two heaps the same ones.
 
 **The heap's own memory doesn't shrink after a peak.** Its tables keep the size that they needed for the most blocks, until the heap is dropped. That's small for thousands of buffers. But after two million blocks had come and gone, an empty heap still held about 110 MB, and `blocks` took about 0.1 s to list it, holding up splits and merges while it copied the tables.
@@ -170,6 +174,7 @@ It's only tested that a call takes the locks that it planned and no others, and 
 **Only tested,** besides the above:
 - An allocation that runs alone gets the smallest hole that fits. Only its choice within one bin is proved.
 - A swap follows the placing rule.
+- A swap that's cut off by a limit on processor time has happened whole or not at all. For other calls and limits, that rests on Stet never stopping a step that holds locks to make a change.
 - `blocks` lists the heap as it is, `contention` counts what it should, and a replay follows its schedule and gives each finished call's outcome, even when it fails. Only that it has an item for each request is proved.
 - Turns are shared fairly, and nobody goes on waiting for a Client that's refused in more than 3 of each 32 calls.
 
@@ -183,4 +188,5 @@ It's only tested that a call takes the locks that it planned and no others, and 
 - Regions of up to 2^56 bytes, and the benchmark's, give the same offsets as a plain list of blocks. Calls that overlap in such regions are checked against it too.
 - Clients of each kind, and of both together, race on simulated cores, and on eight real threads in test/stress.stet, with and without swaps and shrinks.
 - In test/swapping.stet, a real thread swaps 1,000 buffers 200 times beside three busy ones, and swaps of 10,000 blocks are timed.
+- In test/stopping.stet, a limit on processor time stops jobs that keep swapping ten blocks, or 200,000. Each has to leave one whole set, which another Client can free.
 - test/caller.sh adds the package to a new project. There it runs this page's examples, and checks that every public type but `Client` and `Call` can be printed.
