@@ -134,6 +134,15 @@ bench/main.stet keeps replacing some 2,000 buffers of 64 KiB to 8 MiB in a regio
 
 At 93%, one request in 110 is refused. A program with one thread is faster because Stet then skips its locks. When several take turns, over half of the running thread's time goes to taking and releasing them, and waiting keeps about one more core busy. The benchmark also has threads with work between their calls, a tiny heap and a million small blocks.
 
+**On four cores, keep to about 128 threads that call the heap flat out.** With more, the same work takes up to several times as long, and varies widely. In bench/crowd.stet, ordinary Clients allocate and free 4 KiB in an empty heap of 1 GiB. These are the fastest and slowest of eight runs on four cores, for eight million calls in all. To measure your own machine, run `stet build bench/crowd.stet -o tmp/crowd && tmp/crowd`.
+
+| Threads | 4 | 16 | 64 | 128 | 192 | 256 |
+|-|-|-|-|-|-|-|
+| Fastest | 3.1 s | 1.5 s | 1.1 s | 1.1 s | 1.3 s | 2.1 s |
+| Slowest | 4.8 s | 2.2 s | 1.5 s | 2.3 s | 5.7 s | 8.9 s |
+
+Other runs on 256 threads have taken 11 s, and 25 s.
+
 ## What's proved, and what's tested
 **Proved about the whole heap,** for every layout, any number of allocations, frees, shrinks and swaps, and any order of their steps (proved.stet, proved_swaps.stet and rules.stet):
 - `holes.new` uses the capacity, alignment and number of zones that are asked for, and refuses only those that the table of calls rules out.
