@@ -1,7 +1,7 @@
 # Notes
 
 ## Open questions about the spec
-- The shrink's ticket says that the bytes that are cut off "become a new hole". If a hole already follows the block, that would leave two holes touching, against SPEC.md and rule 3. So there they join that hole, in the same step. Is that what was meant?
+None.
 
 ## Rules that must always hold
 These hold for any mix of ordinary Clients and those that take turns.
