@@ -30,6 +30,8 @@ fn main() {
 | `client.contention` | Counts the times that this client had to repeat work because of another: `holes_lost`, `holes_missed` and `neighbors_changed`. Waits aren't counted. |
 | `holes.blocks()` | Lists every block and hole as of one moment. |
 
+A block is its request rounded up to the alignment. An allocation that runs alone gets the start of the smallest hole that fits, and the lowest of those that tie. One that overlaps other calls may get another hole that fits.
+
 **Never free a block twice.** A stale free, or a stale offset in a swap or a shrink, is refused only until another block starts at that offset. After that it frees or shrinks the new block, which may be another thread's, and those bytes can be given out again while that thread is still using them. The heap can't tell from a plain offset, so the caller has to avoid this.
 
 **A call that's cut off has happened whole or not at all, and its caller isn't told which.** A limit on a job's processor time or memory can stop a call before it has made its change, or after that and before it returns. The heap stays sound, and other threads can go on using it.
