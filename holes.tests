@@ -14,6 +14,18 @@ test "a heap has single bytes and 32 zones, unless it's given another layout" {
   expect layout.alignment == 1 and layout.zones == 32
 }
 
+fn complaint_about(capacity: Int, alignment: Int, zones: Int) -> Text? {
+  _ = new(capacity, alignment, zones) catch bad_layout { return "{bad_layout}" }
+  none
+}
+
+test "a bad layout is refused for its first wrong number" {
+  expect complaint_about(0, 0, 0) == "a capacity has to be from 1 to 2^56 bytes, and 0 isn't"
+  expect complaint_about(100, 16, 65)
+    == "an alignment has to be a positive divisor of the capacity, and 16 isn't"
+  expect complaint_about(64, 8, 65) == "a heap has from 1 to 64 zones, and not 65"
+}
+
 test "blocks are cut from the start of a hole, at the alignment" {
   with Heap = new(64, alignment: 8, zones: 4) {
     var client = Client()

@@ -86,6 +86,11 @@ fn failure_of(requests: [Request], schedule: [Int]) -> BadSchedule {
   panic("the schedule is bad")
 }
 
+test "a replay of no requests has nothing to tell, and no call to step" {
+  expect "{replay([], [])}" == "Replay \{ outcomes: [], contention: [], turns: [] }"
+  expect failure_of([], [0]) == BadSchedule { position: 0, outcomes: [] }
+}
+
 test "a failed replay gives the offset of an allocation that had finished" {
   failure = failure_of([:allocate(64)], [0, 0, 0])
   expect failure == BadSchedule { position: 2, outcomes: [:allocated(0)] }
@@ -164,6 +169,34 @@ test "a call that's dropped before its last step has changed nothing" {
   var call = Call(:allocate(64))
   expect call.step()?.action == :search and call.outcome() is none
   expect replay([:allocate(64)], []).outcomes == [:allocated(0)]
+}
+
+test "a copy of a paused call goes on by itself" {
+  var original = Call(:allocate(32))
+  for _ in 0..2 { _ = original.step() }
+  var duplicate = copy original, taken = List<Text>()
+  _ = original.step()
+  expect original.outcome() == :allocated(0) and original.contention == Contention {}
+
+  while duplicate.step() is some(step) { taken.push("{step}") }
+  expect taken == [
+    "split [zone 0, zone 2, zone 3, bin 2, bin 3] (contended)",
+    "search [bin 2]",
+    "split [zone 2, zone 3, bin 2]",
+  ]
+
+  expect duplicate.outcome() == :allocated(32)
+  expect duplicate.contention == Contention { holes_lost: 1 }
+  expect original.step() is none and original.outcome() == :allocated(0)
+}
+
+test "every kind of call works on a heap with one byte and more zones than that" {
+  with Heap = holes.new(1, zones: 64) {
+    run = replay([:allocate(1), :allocate(1), :shrink(0, 1), :swap([0], [1]), :free(0)], [])
+    expect "{run.outcomes}"
+      == "[allocated(0), refused(no hole is large enough), shrunk, swapped([0]), freed]"
+    expect holes.blocks() == [Block { offset: 0, size: 1, is_free: true }]
+  }
 }
 
 test "a call from a heap of another shape is stopped" {
@@ -299,6 +332,28 @@ test "a free whose block has been shrunk reads it again" {
   run = replay([:free(0), :shrink(0, 8)], [0, 0, 1, 1, 1])
   expect run.outcomes == [:freed, :shrunk]
   expect run.contention == [Contention { neighbors_changed: 1 }, Contention {}]
+}
+
+test "a swap whose block has been shrunk reads it again" {
+  arrange([32, 32], [])
+  before = holes.blocks()
+  run = replay([:swap([0], [32]), :shrink(0, 8)], [0, 0, 0, 0, 1, 1, 1])
+  expect run.outcomes == [:swapped([0]), :shrunk]
+  expect run.contention == [Contention { neighbors_changed: 1 }, Contention {}]
+  expect transcript(run).last() == "0: swap [zone 0, zone 2, bin 1, bin 2]"
+  expect holes.blocks() == before
+}
+
+test "a shrink whose offset has gone to a smaller block is refused as too large" {
+  arrange([32, 32], [])
+  run = replay([:shrink(0, 16), :free(0), :allocate(8)], [0, 0, 1, 1, 1, 2, 2, 2, 2])
+  expect "{run.outcomes}" == "[refused(a shrink can't make a block larger), freed, allocated(0)]"
+  expect run.contention[0] == Contention { neighbors_changed: 1 }
+  expect holes.blocks() == [
+    Block { offset: 0, size: 8, is_free: false },
+    Block { offset: 8, size: 24, is_free: true },
+    Block { offset: 32, size: 32, is_free: false },
+  ]
 }
 
 test "a shrink that has nothing to cut off takes one step, or none if it's wrong on sight" {

@@ -1,6 +1,8 @@
 // Uses a Client or a Call with another heap than the one that it was made for.
 
+import clock { FakeRandom }
 import cores
+import runtime
 import sim
 import tasks
 import ./holes { Block, Client, Heap }
@@ -50,6 +52,8 @@ fn expect_client_to_panic(stranger: Client, request: Request) {
       :shrink(offset, size) => client.shrink(offset, size) catch _ {}
     }
   }) fails tasks.StopReport { .. }
+
+  expect runtime.last_stop()?.message == "a Client is used only with the heap that it was made for"
 }
 
 fn expect_step_to_panic(stranger: Call) {
@@ -57,6 +61,8 @@ fn expect_step_to_panic(stranger: Call) {
     var call = copy stranger
     call.step()
   }) fails tasks.StopReport { .. }
+
+  expect runtime.last_stop()?.message == "a Call is used only with the heap that it was made for"
 }
 
 test "a Client on another heap gives no answer and changes nothing" (home: Shape, pairs: Pairs) {
@@ -142,6 +148,29 @@ test "a Client panics on a twin of its heap, and still works on its own" {
 
     client.free(0)
     expect holes.blocks() == [hole(0, 64)]
+  }
+}
+
+test "a Client works on each copy of its heap, and the copies keep their own blocks" {
+  empty = heap_of_64()
+  with Heap = copy empty {
+    var client = Client()
+    expect client.allocate(16) == 0
+    with Heap = copy empty { expect client.allocate(64) == 0 }
+    expect holes.blocks() == [used(0, 16), hole(16, 48)]
+    expect client.allocate(8) == 16
+  }
+}
+
+test "heaps that drew the same random number are still told apart by their layouts" {
+  sim.allow_panics(2)
+  home = with Random = FakeRandom.new() { heap_of_64() }
+  (capacity, alignment, zones) = each((128, 8, 4), (64, 4, 4), (64, 8, 2))
+  away = with Random = FakeRandom.new() { holes.new(capacity, alignment, zones) }
+  (client, call) = with Heap = copy home { (Client(), Call(:allocate(8))) }
+  with Heap = copy away {
+    expect_client_to_panic(client, :allocate(8))
+    expect_step_to_panic(call)
   }
 }
 
