@@ -168,10 +168,32 @@ pub inline fn crosses_zones(layout: Layout, span: Span) -> Bool {
   layout.zone_of(span.start) != layout.zone_of(span.end)
 }
 
+// Returns the merge that would free the block at `start`, or none if no block that's in use starts
+// there. The caller holds the zones at both ends of whatever block that is. A call that's still
+// looking around holds one lock at a time, so it takes a step for each end instead.
+pub inline fn read_block_at(layout: Layout, start: Size) -> Merge? {
+  found = try Heap.plan_merge(layout.zone_of(start), layout, start)
+  read_far_end(layout, found.block, found)
+}
+
+// Does the same for a step that checks its plan, and so holds only the zones at the ends of the
+// block that it planned for. No other zone is read, even if the block that now starts there ends
+// elsewhere. The hole above such a block may be left out, but the plan has failed by then.
+pub inline fn read_planned_block(layout: Layout, planned: Span) -> Merge? {
+  found = try Heap.plan_merge(layout.zone_of(planned.start), layout, planned.start)
+  read_far_end(layout, planned, found)
+}
+
+// Completes a merge from the zone where `block` ends, unless that's the one that it came from.
+// allow(slow-guard): each call's key is looked for among those held, which are 121 at most.
+inline fn read_far_end(layout: Layout, block: Span, merge: Merge) -> Merge {
+  if crosses_zones(layout, block) { Heap.extend(layout.zone_of(block.end), merge) } else { merge }
+}
+
 // Returns false, and changes nothing, if the hole is no longer there.
 //
 // Nearly every split or merge is inside one zone. It then names its locks, which is quicker than
-// making a list of them.
+// making a list of them. So this has a copy of `make_split` for one zone.
 inline fn commit_split(layout: Layout, split: Split) -> Bool {
   if crosses_zones(layout, split.hole) { return split_across_zones(layout, split) }
   (zone, rest_bin, bin) = split.locks_in_zone(layout)
@@ -205,13 +227,20 @@ pub inline fn make_split(layout: Layout, split: Split) -> Bool {
   rest = split.rest()
   if not Heap.remove_hole(layout.bin_of(split.hole.size()), split.hole) { return false }
   if not rest.is_empty() { Heap.add_hole(layout.bin_of(rest.size()), rest) }
-  Heap.split(layout.zone_of(split.hole.start), split)
-  if crosses_zones(layout, split.block()) { Heap.split(layout.zone_of(split.cut), split) }
-  if crosses_zones(layout, rest) { Heap.split(layout.zone_of(rest.end), split) }
+  split_tags(layout, split)
   true
 }
 
+// Has each zone at a split's edges make its part of it, once. The caller holds those zones.
+// allow(slow-guard): each call's key is looked for among those held, which are 121 at most.
+inline fn split_tags(layout: Layout, split: Split) {
+  Heap.split(layout.zone_of(split.hole.start), split)
+  if crosses_zones(layout, split.block()) { Heap.split(layout.zone_of(split.cut), split) }
+  if crosses_zones(layout, split.rest()) { Heap.split(layout.zone_of(split.hole.end), split) }
+}
+
 // Returns false, and changes nothing, if the tags at the block's ends now call for another plan.
+// For the same gain in speed as `commit_split`, this has a copy of `make_merge` for one zone.
 inline fn commit_merge(layout: Layout, merge: Merge) -> Bool {
   if crosses_zones(layout, merge.hole) { return merge_across_zones(layout, merge) }
   (zone, smaller_bin, larger_bin, bin) = merge.locks_in_zone(layout)
@@ -251,11 +280,7 @@ fn merge_across_zones(layout: Layout, merge: Merge) -> Bool {
     hole => hole.is_empty() or locks.keys().has(layout.bin_of(hole.size()))
   )
   atomic Heap[..locks.keys()] {
-    var current =
-      Heap.plan_merge(layout.zone_of(block.start), layout, block.start) else return false
-    if crosses_zones(layout, block) { current = Heap.extend(layout.zone_of(block.end), current) }
-    if current != merge { return false }
-
+    if read_planned_block(layout, block) != merge { return false }
     make_merge(layout, merge)
   }
 
@@ -295,7 +320,6 @@ simd fn plan_shrink(layout: Layout, trim: Trim) -> Stage {
 }
 
 // Returns false, and changes nothing, if the block or the hole above it isn't as planned.
-// allow(slow-guard): each call's key is looked for among those held, which are six at most.
 fn commit_shrink(layout: Layout, shrink: Shrink) -> Bool {
   locks = shrink.locks(layout)
   (block, split, merge) = (shrink.block, shrink.split(), shrink.merge())
@@ -308,15 +332,11 @@ fn commit_shrink(layout: Layout, shrink: Shrink) -> Bool {
     hole => hole.is_empty() or locks.keys().has(layout.bin_of(hole.size()))
   )
   atomic Heap[..locks.keys()] {
-    var current =
-      Heap.plan_merge(layout.zone_of(block.start), layout, block.start) else return false
-    if crosses_zones(layout, block) { current = Heap.extend(layout.zone_of(block.end), current) }
+    current = read_planned_block(layout, block) else return false
     if current.block != block or current.above() != merge.above() { return false }
 
     // The bytes that are kept are tagged as in use throughout.
-    Heap.split(layout.zone_of(block.start), split)
-    if crosses_zones(layout, split.block()) { Heap.split(layout.zone_of(split.cut), split) }
-    if crosses_zones(layout, split.rest()) { Heap.split(layout.zone_of(block.end), split) }
+    split_tags(layout, split)
     make_merge(layout, merge)
   }
 

@@ -164,7 +164,7 @@ type Attempt = made | neighbor_changed | hole_lost
 fn commit(layout: Layout, order: Order, plan: Plan) -> Attempt {
   atomic Heap[..plan.locks] {
     for merge in plan.merges {
-      if not is_current(layout, merge) { return :neighbor_changed }
+      if steps.read_planned_block(layout, merge.block) != merge { return :neighbor_changed }
     }
 
     for hole in plan.holes {
@@ -175,18 +175,6 @@ fn commit(layout: Layout, order: Order, plan: Plan) -> Attempt {
   }
 
   :made
-}
-
-// Whether the tags still call for this merge. The caller holds the zones at the ends of its block,
-// and no other is read, even if the block that now starts there ends elsewhere.
-fn is_current(layout: Layout, merge: Merge) -> Bool {
-  block = merge.block
-  var current = Heap.plan_merge(layout.zone_of(block.start), layout, block.start) else return false
-  if steps.crosses_zones(layout, block) {
-    current = Heap.extend(layout.zone_of(block.end), current)
-  }
-
-  current == merge
 }
 
 type Verdict = room(Plan) | refused(holes.Refusal)
@@ -215,7 +203,7 @@ fn every_zone_and_bin(layout: Layout) -> List<Size> {
 // Returns none if an offset starts no block that's in use. The caller holds every zone and bin.
 fn survey_all(layout: Layout, order: Order) -> Survey? {
   var survey = Survey()
-  for offset in order.offsets { survey.note_block(try read_merge(layout, offset)) }
+  for offset in order.offsets { survey.note_block(try steps.read_block_at(layout, offset)) }
   for bin in layout.zones..=layout.last_bin() { search(layout, order, bin, edit survey) }
   survey
 }
@@ -233,18 +221,10 @@ pub fn carry_out(layout: Layout, order: Order, offsets: [Size]) {
 }
 
 pub fn free_at(layout: Layout, start: Size) {
-  steps.make_merge(layout, read_merge(layout, start) else panic("the block is in use"))
+  steps.make_merge(layout, steps.read_block_at(layout, start) else panic("the block is in use"))
 }
 
 pub fn allocate_at(layout: Layout, start: Size, size: Int) {
   hole = Heap.hole_at(layout.zone_of(start), start) else panic("the plan has a hole here")
   if not steps.make_split(layout, Split(hole, size)) { panic("the hole is in its bin") }
-}
-
-// Plans to free the block at `start`, or returns none if no block that's in use starts there. The
-// caller holds the zones at both of its ends.
-fn read_merge(layout: Layout, start: Size) -> Merge? {
-  merge = try Heap.plan_merge(layout.zone_of(start), layout, start)
-  if not steps.crosses_zones(layout, merge.block) { return merge }
-  Heap.extend(layout.zone_of(merge.block.end), merge)
 }
