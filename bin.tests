@@ -1,7 +1,6 @@
 import sim
 import tasks
-
-fn span(start: Size, end: Size) -> Span { Span { start, end } }
+import ./helpers { span }
 
 // In the largest region, holes of 128 bytes or more take too many bits to pack.
 fn bin_from(smallest: Size) -> Bin { Bin(Layout(each(1 << 20, 1 << 56), 1, 1), smallest) }

@@ -1,13 +1,8 @@
 import sim
 import tasks
+import ./helpers { hole, outcome_of, span, used }
 import ./model { Model, expect_heap_to_match }
-import ./plans { Merge, Span }
-
-fn span(start: Size, end: Size) -> Span { Span { start, end } }
-
-fn used(offset: Size, size: Size) -> Block { Block { offset, size, is_free: false } }
-
-fn hole(offset: Size, size: Size) -> Block { Block { offset, size, is_free: true } }
+import ./plans { Merge }
 
 test "a heap has single bytes and 32 zones, unless it's given another layout" {
   layout = with Heap = new(1 << 20) { Heap.layout(0) }
@@ -162,7 +157,11 @@ test "a Client from a smaller heap is stopped, and doesn't refuse what's beyond 
     (frees, number) = each((false, 8), (false, 100), (true, 100))
     expect tasks.isolated(() => {
       var client = copy stranger
-      if frees { try_free(edit client, number) } else { try_allocate(edit client, number) }
+      if frees {
+        outcome_of(edit client, :free(number))
+      } else {
+        outcome_of(edit client, :allocate(number))
+      }
     }) fails tasks.StopReport { .. }
   }
 }
@@ -183,12 +182,12 @@ test "calls that run alone agree with a plain heap" (
     var client = Client(takes_turns)
     for action in actions {
       (outcome, expected) = match action {
-        :allocate(size) => (try_allocate(edit client, size), model.allocate(size))
+        :allocate(size) => (outcome_of(edit client, :allocate(size)), model.allocate(size))
         :free_a_block(pick) => {
           offset = model.blocks()[Int(pick) % model.blocks().size].offset
-          (try_free(edit client, offset), model.free(offset))
+          (outcome_of(edit client, :free(offset)), model.free(offset))
         }
-        :free_anywhere(offset) => (try_free(edit client, offset), model.free(offset))
+        :free_anywhere(offset) => (outcome_of(edit client, :free(offset)), model.free(offset))
       }
 
       expect outcome == expected
@@ -197,15 +196,6 @@ test "calls that run alone agree with a plain heap" (
 
     expect client.contention == Contention {}
   }
-}
-
-fn try_allocate(edit client: Client, size: Int) -> Outcome {
-  :allocated(client.allocate(size) catch refusal { return :refused(refusal) })
-}
-
-fn try_free(edit client: Client, offset: Int) -> Outcome {
-  client.free(offset) catch refusal { return :refused(refusal) }
-  :freed
 }
 
 test "the largest alignments work like any other" {

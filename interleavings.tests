@@ -1,10 +1,12 @@
 // Tries the ways in which calls can interleave, and checks every rule after each step.
 
+import ./helpers { hole, used }
 import ./holes { Block, Client, Heap, Outcome }
 import ./model { Model, expect_heap_to_match }
 import ./plans { Span }
 import ./stepping { Call, Lock, Request, Step }
 import ./seams { Seam }
+import ./test/support/checks { retries_in }
 
 // Some calls in progress, and the plain heap that the finished ones have left.
 data World { model: Model, requests: List<Request>, calls: List<Call> }
@@ -21,7 +23,7 @@ fn drawn(picture: Str) -> Model {
 }
 
 // Gives an empty heap the model's blocks.
-fn arrange(model: Model) {
+fn build_like(model: Model) {
   var client = Client()
   blocks = model.blocks()
   for block in blocks { expect client.allocate(block.size) == block.offset }
@@ -51,7 +53,7 @@ fn rank(lock: Lock) -> (Int, Int) {
 
 fn World.step_and_check(edit self, at: Size) {
   before = contents_by_lock()
-  repeats_before = repeats_of(@calls[at])
+  retries_before = retries_in(@calls[at].contention)
   step = @calls[at].step() else panic("the call hasn't finished")
   changed = contents_by_lock().filter(part => not before.has(part)).map(part => part.0)
   outcome = @calls[at].outcome()
@@ -67,13 +69,13 @@ fn World.step_and_check(edit self, at: Size) {
       == if outcome is some(:allocated(_) | :freed) or has_cut { step.locks } else { [] }
   }
 
-  if @requests[at] is :swap(_, _) { check_swap_step(step, outcome, repeats_before) }
+  if @requests[at] is :swap(_, _) { check_swap_step(step, outcome, retries_before) }
   if @requests[at] is :shrink(_, _) {
     expect step.was_contended == (step.action is :shrink and outcome is none)
-    expect @calls[at].contention.neighbors_changed == repeats_of(@calls[at])
+    expect @calls[at].contention.neighbors_changed == retries_in(@calls[at].contention)
   }
 
-  expect repeats_of(@calls[at]) == repeats_before + Int(step.was_contended)
+  expect retries_in(@calls[at].contention) == retries_before + Int(step.was_contended)
 
   // The call's result is right for the heap as it is at the call's last step.
   match (@requests[at], outcome) {
@@ -101,19 +103,15 @@ fn World.step_and_check(edit self, at: Size) {
 
   // A call only repeats work because another has succeeded, so calls can't hold each other up
   // forever.
-  expect repeats_of(@calls[at]) <= @calls.count(has_succeeded)
+  expect retries_in(@calls[at].contention) <= @calls.count(has_succeeded)
 }
 
 fn has_succeeded(call: Call) -> Bool {
   call.outcome() is some(:allocated(_) | :freed | :swapped(_) | :shrunk)
 }
 
-fn repeats_of(call: Call) -> Int {
-  call.contention.holes_lost + call.contention.holes_missed + call.contention.neighbors_changed
-}
-
-fn check_swap_step(step: Step, outcome: Outcome?, repeats_before: Int) {
-  expect (step.action is :final_try) == (repeats_before == 3)
+fn check_swap_step(step: Step, outcome: Outcome?, retries_before: Int) {
+  expect (step.action is :final_try) == (retries_before == 3)
   match step.action {
     :final_try => expect outcome is not none and not step.was_contended
     :last_look => expect outcome is some(:refused(_)) or (outcome is none and step.was_contended)
@@ -172,7 +170,7 @@ fn worlds_from(model: Model, zones: Int, requests: [Request]) -> List<World> {
       if seen[next].calls[at].outcome() is not none { continue }
       var world = copy seen[next]
       with Heap = copy empty {
-        arrange(world.model)
+        build_like(world.model)
         world.step_and_check(at)
       }
 
@@ -288,7 +286,7 @@ test "every interleaving of two swaps, on every heap of three bytes" {
 test "a swap loses to three others, in every way that it can" {
   set_time_limit(120s)
   worlds = worlds_from(drawn("ab.c"), 1, [:swap([1], [1, 1]), :free(0), :allocate(1), :free(3)])
-  expect worlds.any(world => repeats_of(world.calls[0]) == 3)
+  expect worlds.any(world => retries_in(world.calls[0].contention) == 3)
 }
 
 // Returns each state that a heap of 64 bytes can reach, from these blocks at its start.
@@ -332,9 +330,7 @@ test "of a swap and a free that give back the same block, just one succeeds" {
   ])
 
   for world in worlds {
-    if world.calls[1].outcome() == :freed {
-      expect world.model.blocks()[0] == Block { offset: 0, size: 32, is_free: false }
-    }
+    if world.calls[1].outcome() == :freed { expect world.model.blocks()[0] == used(0, 32) }
   }
 }
 
@@ -411,10 +407,7 @@ test "a free succeeds beside a shrink of its block, which only does if it finish
 
   for world in worlds {
     if world.calls[1].outcome() == :freed {
-      expect world.model.blocks() == [
-        Block { offset: 0, size: 32, is_free: true },
-        Block { offset: 32, size: 32, is_free: false },
-      ]
+      expect world.model.blocks() == [hole(0, 32), used(32, 32)]
     }
   }
 }
@@ -431,7 +424,7 @@ type Event =
 test "long runs with many calls in progress" (zones: Small, events: List<Event>) {
   var world = World { model: drawn("aab.ccc..d......"), requests: [], calls: [] }
   with Heap = holes.new(16, zones: zones + 1) {
-    arrange(world.model)
+    build_like(world.model)
     for event in events {
       match event {
         :allocate(size) => world.start(:allocate(size + 1))

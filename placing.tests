@@ -1,4 +1,4 @@
-fn span(start: Size, end: Size) -> Span { Span { start, end } }
+import ./helpers { span }
 
 // The zones have 16 bytes and keys 0 to 3. The bins for 8, 16, 32 and 64 bytes have keys 4 to 7.
 fn small() -> Layout { Layout(64, 8, 4) }

@@ -1,8 +1,8 @@
+import ./helpers { span }
+
 // Its zones have 16 bytes each, and keys 0 to 3. Bins 4, 5, 6 and 7 start at 8, 16, 32 and 64
 // bytes.
 fn four_zones() -> Layout { Layout(64, 8, 4) }
-
-fn span(start: Size, end: Size) -> Span { Span { start, end } }
 
 test "a split locks the zones of its three edges, and the bins of the hole and its rest" {
   expect Split(span(0, 64), 24).locks(four_zones()).keys() == [0, 1, 3, 6, 7]

@@ -1,29 +1,21 @@
 // Shrinks that run alone. interleavings.tests has those that overlap other calls.
 
-import ./holes { Block, Client, Contention, Heap, Outcome }
+import ./helpers { fill, hole, outcome_of, span, used }
+import ./holes { Client, Contention, Heap }
 import ./model { Model, expect_heap_to_match }
-import ./plans { Merge, Span }
-
-fn used(offset: Size, size: Size) -> Block { Block { offset, size, is_free: false } }
-
-fn hole(offset: Size, size: Size) -> Block { Block { offset, size, is_free: true } }
-
-// Fills the start of the heap with blocks of these sizes.
-fn arrange(sizes: [Int]) {
-  for size in sizes { _ = Client().allocate(size) }
-}
+import ./plans { Merge }
 
 with Heap = holes.new(64, alignment: 8, zones: 4) catch _ { panic("the layout is good") }
 
 test "a block on a full heap keeps its offset, and what's cut off can be allocated at once" {
-  arrange([32, 32])
+  fill([32, 32])
   Client(takes_turns: each(false, true)).shrink(0, 9)
   expect holes.blocks() == [used(0, 16), hole(16, 16), used(32, 32)]
   expect Client().allocate(16) == 16
 }
 
 test "a block that has been shrunk is freed at its new size" {
-  arrange([64])
+  fill([64])
   var client = Client()
   client.shrink(0, 1)
   expect holes.blocks() == [used(0, 8), hole(8, 56)]
@@ -32,7 +24,7 @@ test "a block that has been shrunk is freed at its new size" {
 }
 
 test "a shrink to the same size changes nothing, and nor does one that's refused" {
-  arrange([32, 32])
+  fill([32, 32])
   var client = Client()
   for size in [32, 25] { client.shrink(0, size) }
   expect client.shrink(each(8, 0, -1), each(0, Int.min_value())) fails :bad_size
@@ -50,13 +42,13 @@ test "a shrink to the same size changes nothing, and nor does one that's refused
 }
 
 test "a swap can merge a shrunk block with what was cut off it" {
-  arrange([32, 32])
+  fill([32, 32])
   Client(takes_turns: true).shrink(32, 8)
   expect Client().swap([32], [8, 24]) == [56, 32]
 }
 
 test "what's cut off joins the hole after the block, and the hole before it is left alone" {
-  arrange([8, 32])
+  fill([8, 32])
   var client = Client()
   client.free(0)
   client.shrink(8, 16)
@@ -70,9 +62,9 @@ test "what's cut off joins the hole after the block, and the hole before it is l
 // taken.
 test "a Client counts a shrink that repeats work as it would a free" {
   with Heap = holes.new(64, zones: 1) {
-    arrange([32, 32])
+    fill([32, 32])
     var client = Client()
-    stale = Merge { block: Span { start: 0, end: 32 }, hole: Span { start: 0, end: 64 } }
+    stale = Merge { block: span(0, 32), hole: span(0, 64) }
     Heap.plan_merge.answer_next(stale)
     client.shrink(0, 8)
     expect holes.blocks() == [used(0, 8), hole(8, 24), used(32, 32)]
@@ -83,7 +75,7 @@ test "a Client counts a shrink that repeats work as it would a free" {
 test "the largest region can be shrunk by one byte, or to one" {
   capacity = 1 << 56
   with Heap = holes.new(capacity, zones: each(1, 64)) {
-    arrange([capacity])
+    fill([capacity])
     var client = Client()
     expect client.shrink(0, capacity + 1) fails :too_large
     for size in [capacity - 1, 1] {
@@ -121,10 +113,11 @@ test "shrinks that run alone agree with a plain heap" (
         :shrink_a_block(pick, bytes) => {
           block = blocks[Int(pick) % blocks.size]
           size = 1 + Int(bytes) % (block.size + 1)
-          expect try_shrink(edit client, block.offset, size) == model.shrink(block.offset, size)
+          expect outcome_of(edit client, :shrink(block.offset, size))
+            == model.shrink(block.offset, size)
         }
         :shrink_anywhere(offset, size) =>
-          expect try_shrink(edit client, offset, size) == model.shrink(offset, size)
+          expect outcome_of(edit client, :shrink(offset, size)) == model.shrink(offset, size)
       }
 
       expect_heap_to_match(model)
@@ -132,9 +125,4 @@ test "shrinks that run alone agree with a plain heap" (
 
     expect client.contention == Contention {}
   }
-}
-
-fn try_shrink(edit client: Client, offset: Int, size: Int) -> Outcome {
-  client.shrink(offset, size) catch refusal { return :refused(refusal) }
-  :shrunk
 }

@@ -1,13 +1,7 @@
 import sim
 import tasks
-import ./holes { Block, Client }
-
-// Fills the start of the heap with blocks of these sizes, and then frees those at these offsets.
-fn arrange(sizes: [Int], freed: [Int]) {
-  var client = Client()
-  for size in sizes { _ = client.allocate(size) }
-  for offset in freed { client.free(offset) }
-}
+import ./helpers { fill, hole, used }
+import ./holes { Client }
 
 fn transcript(run: Replay) -> List<Text> { run.turns.map(turn => "{turn.call}: {turn.step}") }
 
@@ -15,7 +9,7 @@ fn transcript(run: Replay) -> List<Text> { run.turns.map(turn => "{turn.call}: {
 with Heap = holes.new(64, alignment: 8, zones: 4) catch _ { panic("the layout is good") }
 
 test "two neighbors that are freed together become one hole" {
-  arrange([16, 16, 32], [])
+  fill([16, 16, 32])
   run = replay([:free(0), :free(16)], [0, 0, 1, 1, 0, 1])
   expect transcript(run) == [
     "0: read_start [zone 0]",
@@ -31,7 +25,7 @@ test "two neighbors that are freed together become one hole" {
 
   expect run.outcomes == [:freed, :freed]
   expect run.contention == [Contention {}, Contention { neighbors_changed: 1 }]
-  expect holes.blocks()[0] == Block { offset: 0, size: 32, is_free: true }
+  expect holes.blocks()[0] == hole(0, 32)
 }
 
 test "two allocations that choose the same hole get different bytes" {
@@ -49,14 +43,14 @@ test "a schedule gives the same replay on twin heaps" {
 }
 
 test "a hole that's about to be absorbed can still be allocated" {
-  arrange([16, 16, 32], [16])
+  fill([16, 16, 32], then_free: [16])
   run = replay([:free(0), :allocate(16)], [0, 0, 1, 1])
   expect run.outcomes == [:freed, :allocated(16)]
   expect run.contention == [Contention { neighbors_changed: 1 }, Contention {}]
 }
 
 test "an allocation whose hole was absorbed gets a part of the merged hole" {
-  arrange([16, 16, 32], [16])
+  fill([16, 16, 32], then_free: [16])
   run = replay([:free(0), :allocate(16)], [1, 0, 0, 0, 1])
   expect run.outcomes == [:freed, :allocated(0)]
   expect run.contention == [Contention {}, Contention { holes_lost: 1 }]
@@ -70,7 +64,7 @@ test "a hole that moves to a bin that a search has passed is still found" {
 }
 
 test "of two frees of one block, only the first to merge succeeds" {
-  arrange([16, 48], [])
+  fill([16, 48])
   run = replay([:free(0), :free(0)], [0, 0, 1, 1, 1])
   expect run.outcomes == [:refused(:not_allocated), :freed]
 }
@@ -96,21 +90,18 @@ test "a failed replay gives the offset of an allocation that had finished" {
   expect failure == BadSchedule { position: 2, outcomes: [:allocated(0)] }
   expect "{failure}" == "item 2 of the schedule isn't a call with a step left"
   Client().free(0)
-  expect holes.blocks() == [Block { offset: 0, size: 64, is_free: true }]
+  expect holes.blocks() == [hole(0, 64)]
 }
 
 test "a failed replay gives none for a call that hadn't finished" {
   expect failure_of([:allocate(64)], [0, -1]) == BadSchedule { position: 1, outcomes: [none] }
-  expect holes.blocks() == [Block { offset: 0, size: 64, is_free: true }]
+  expect holes.blocks() == [hole(0, 64)]
 }
 
 test "a failed replay has an item for each request, and a call with no steps has finished" {
   expect failure_of([:allocate(16), :allocate(16), :allocate(0)], [0, 0, 0, 0, 1, 7])
     == BadSchedule { position: 5, outcomes: [:allocated(0), none, :refused(:bad_size)] }
-  expect holes.blocks() == [
-    Block { offset: 0, size: 16, is_free: false },
-    Block { offset: 16, size: 48, is_free: true },
-  ]
+  expect holes.blocks() == [used(0, 16), hole(16, 48)]
 }
 
 type Small = Int where 0 <= it <= 8
@@ -136,7 +127,7 @@ test "wherever a replay fails, it gives every finished call's outcome, and so ev
   // A good start of a schedule is stepped by hand, on a heap of its own.
   var schedule = List<Int>()
   (outcomes, blocks) = with Heap = holes.new(64, alignment: 8, zones: 4) {
-    arrange(sizes, [])
+    fill(sizes)
     var calls = requests.map(request => Call(request))
     for pick in picks {
       call = Int(pick) % (calls.size + 1)
@@ -149,7 +140,7 @@ test "wherever a replay fails, it gives every finished call's outcome, and so ev
     (calls.map(call => call.outcome()), holes.blocks())
   }
 
-  arrange(sizes, [])
+  fill(sizes)
   bad_item = each(-1, requests.size, outcomes.find_where(outcome => outcome is not none) else -1)
   failure = failure_of(requests, schedule + [bad_item, 0])
   expect failure == BadSchedule { position: schedule.size, outcomes }
@@ -195,7 +186,7 @@ test "every kind of call works on a heap with one byte and more zones than that"
     run = replay([:allocate(1), :allocate(1), :shrink(0, 1), :swap([0], [1]), :free(0)], [])
     expect "{run.outcomes}"
       == "[allocated(0), refused(no hole is large enough), shrunk, swapped([0]), freed]"
-    expect holes.blocks() == [Block { offset: 0, size: 1, is_free: true }]
+    expect holes.blocks() == [hole(0, 1)]
   }
 }
 
@@ -210,7 +201,7 @@ test "a call from a heap of another shape is stopped" {
 
 test "a swap inside one zone locks no other" {
   with Heap = holes.new(1024, alignment: 8, zones: 4) {
-    arrange(List.filled(64, 16), [])
+    fill(List.filled(64, 16))
     run = replay([:swap([16, 32], [8, 24])], [])
     expect run.outcomes == [:swapped([40, 16])]
     expect run.turns.all(turn => turn.step.locks.all(lock => lock is :zone(0) | :bin(_)))
@@ -219,7 +210,7 @@ test "a swap inside one zone locks no other" {
 }
 
 test "a swap whose block has a new neighbor reads it again" {
-  arrange([16, 16, 32], [])
+  fill([16, 16, 32])
   run = replay([:swap([0], [8]), :free(16)], [0, 0, 0, 0, 0, 0, 1, 1, 1, 0])
   expect transcript(run)[9..] == [
     "0: swap [zone 0, zone 1, bin 0, bin 1] (contended)",
@@ -237,7 +228,7 @@ test "a swap whose block has a new neighbor reads it again" {
 }
 
 test "a swap whose last look finds room makes the change under its own locks" {
-  arrange([16, 48], [])
+  fill([16, 48])
   run = replay([:swap([], [16]), :free(0)], [0, 0, 0, 1, 1, 1])
   expect transcript(run)[6..] == [
     "0: last_look [zone 0, zone 1, zone 2, zone 3, bin 0, bin 1, bin 2, bin 3] (contended)",
@@ -261,7 +252,7 @@ fn lose_three_times(request: Request) -> Call {
 }
 
 test "a swap that has counted three is settled by its next step" {
-  arrange([16, 8], [])
+  fill([16, 8])
   var call = lose_three_times(:swap([0], [8, 16]))
   (rival, outcome) = each(
     (Request.allocate(0), Outcome.swapped([48, 0])),
@@ -284,7 +275,7 @@ test "a swap of nothing, or one whose lists are wrong on sight, has no steps" {
 }
 
 test "a swap that's dropped before its last step has changed nothing" {
-  arrange([16, 16], [])
+  fill([16, 16])
   before = holes.blocks()
   var call = Call(:swap([16, 0], [40, 8]))
   while call.outcome() is none {
@@ -297,17 +288,16 @@ test "a swap that's dropped before its last step has changed nothing" {
 
 test "a shrink inside one zone locks no other" {
   with Heap = holes.new(1024, alignment: 8, zones: 4) {
-    arrange(List.filled(64, 16), [])
+    fill(List.filled(64, 16))
     run = replay([:shrink(16, 8)], [])
     expect transcript(run) == ["0: read_start [zone 0]", "0: shrink [zone 0, bin 0]"]
     expect run.outcomes == [:shrunk] and run.contention == [Contention {}]
-    expect holes.blocks().filter(block => block.is_free)
-      == [Block { offset: 24, size: 8, is_free: true }]
+    expect holes.blocks().filter(block => block.is_free) == [hole(24, 8)]
   }
 }
 
 test "a shrink whose block has a new hole after it reads it again" {
-  arrange([32, 16, 16], [])
+  fill([32, 16, 16])
   run = replay([:shrink(0, 16), :free(32)], [0, 0, 1, 1, 1])
   expect transcript(run)[5..] == [
     "0: shrink [zone 0, zone 1, zone 2, bin 1] (contended)",
@@ -321,21 +311,21 @@ test "a shrink whose block has a new hole after it reads it again" {
 }
 
 test "a shrink neither locks nor minds a new hole before its block" {
-  arrange([32, 32], [])
+  fill([32, 32])
   run = replay([:shrink(32, 16), :free(0)], [0, 0, 1, 1, 1])
   expect transcript(run)[5..] == ["0: shrink [zone 2, zone 3, bin 1]"]
   expect run.outcomes == [:shrunk, :freed]
 }
 
 test "a free whose block has been shrunk reads it again" {
-  arrange([32, 32], [])
+  fill([32, 32])
   run = replay([:free(0), :shrink(0, 8)], [0, 0, 1, 1, 1])
   expect run.outcomes == [:freed, :shrunk]
   expect run.contention == [Contention { neighbors_changed: 1 }, Contention {}]
 }
 
 test "a swap whose block has been shrunk reads it again" {
-  arrange([32, 32], [])
+  fill([32, 32])
   before = holes.blocks()
   run = replay([:swap([0], [32]), :shrink(0, 8)], [0, 0, 0, 0, 1, 1, 1])
   expect run.outcomes == [:swapped([0]), :shrunk]
@@ -345,19 +335,15 @@ test "a swap whose block has been shrunk reads it again" {
 }
 
 test "a shrink whose offset has gone to a smaller block is refused as too large" {
-  arrange([32, 32], [])
+  fill([32, 32])
   run = replay([:shrink(0, 16), :free(0), :allocate(8)], [0, 0, 1, 1, 1, 2, 2, 2, 2])
   expect "{run.outcomes}" == "[refused(a shrink can't make a block larger), freed, allocated(0)]"
   expect run.contention[0] == Contention { neighbors_changed: 1 }
-  expect holes.blocks() == [
-    Block { offset: 0, size: 8, is_free: false },
-    Block { offset: 8, size: 24, is_free: true },
-    Block { offset: 32, size: 32, is_free: false },
-  ]
+  expect holes.blocks() == [used(0, 8), hole(8, 24), used(32, 32)]
 }
 
 test "a shrink that has nothing to cut off takes one step, or none if it's wrong on sight" {
-  arrange([32, 32], [])
+  fill([32, 32])
   run = replay([:shrink(8, 0), :shrink(64, 8), :shrink(0, 25), :shrink(0, 33), :shrink(8, 100)], [])
   expect run.outcomes == [
     :refused(:bad_size),

@@ -5,7 +5,8 @@ import cores
 import runtime
 import sim
 import tasks
-import ./holes { Block, Client, Heap }
+import ./helpers { hole, outcome_of, used }
+import ./holes { Client, Heap }
 import ./shard { Shard }
 import ./stepping { Call, Request }
 
@@ -45,12 +46,7 @@ fn Shape.each_request(self) -> Request {
 fn expect_client_to_panic(stranger: Client, request: Request) {
   expect tasks.isolated(() => {
     var client = copy stranger
-    match request {
-      :allocate(size) => _ = client.allocate(size) catch _ { 0 }
-      :free(offset) => client.free(offset) catch _ {}
-      :swap(offsets, sizes) => _ = client.swap(offsets, sizes) catch _ { [] }
-      :shrink(offset, size) => client.shrink(offset, size) catch _ {}
-    }
+    outcome_of(edit client, request)
   }) fails tasks.StopReport { .. }
 
   expect runtime.last_stop()?.message == "a Client is used only with the heap that it was made for"
@@ -127,10 +123,6 @@ test "of any heaps, made on any threads, a Client or a Call works with just its 
 }
 
 fn heap_of_64() -> List<Shard> { holes.new(64, alignment: 8, zones: 4) }
-
-fn used(offset: Size, size: Size) -> Block { Block { offset, size, is_free: false } }
-
-fn hole(offset: Size, size: Size) -> Block { Block { offset, size, is_free: true } }
 
 test "a Client panics on a twin of its heap, and still works on its own" {
   sim.allow_panics(1)

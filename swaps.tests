@@ -1,14 +1,6 @@
-import ./holes { Block, Client }
+import ./helpers { fill, hole, outcome_of, used }
+import ./holes { Client }
 import ./model { Model, expect_heap_to_match }
-
-fn used(offset: Size, size: Size) -> Block { Block { offset, size, is_free: false } }
-
-fn hole(offset: Size, size: Size) -> Block { Block { offset, size, is_free: true } }
-
-// Fills the start of the heap with blocks of these sizes.
-fn arrange(sizes: [Int]) {
-  for size in sizes { _ = Client().allocate(size) }
-}
 
 with Heap = holes.new(64, alignment: 8, zones: 4) catch _ { panic("the layout is good") }
 
@@ -20,7 +12,7 @@ test "sizes are placed largest first, and their offsets come in the order listed
 }
 
 test "the blocks that are given back merge with each other and the hole beside them" {
-  arrange([16, 16, 16])
+  fill([16, 16, 16])
   var client = Client()
   expect client.swap([32, 16], [8, 41]) fails :no_room
   expect holes.blocks() == [used(0, 16), used(16, 16), used(32, 16), hole(48, 16)]
@@ -30,7 +22,7 @@ test "the blocks that are given back merge with each other and the hole beside t
 }
 
 test "a swap is refused for the first reason that applies, and changes nothing" {
-  arrange([16, 16])
+  fill([16, 16])
   var client = Client()
   expect client.swap([0, 8], [100, 0]) fails :bad_size
   expect client.swap([0, 8], [100]) fails :not_allocated
@@ -47,7 +39,7 @@ test "a swap is refused for the first reason that applies, and changes nothing" 
 
 test "the placing rule can refuse a set that another arrangement would fit" {
   with Heap = holes.new(88, alignment: 8, zones: 4) {
-    arrange([48, 8])
+    fill([48, 8])
     var client = Client()
     client.free(0)
     expect client.swap([], [24, 24, 16, 16]) fails :no_room
@@ -87,11 +79,7 @@ test "swaps that run alone agree with a plain heap" (
       if trade.stray % 16 == 1 { offsets.push(Int(trade.stray) / 16) }
       sizes =
         trade.sizes.first_items(6).map(size => if trade.stray == 2 { size } else { 2 * size + 1 })
-      outcome: Outcome = Outcome.swapped(client.swap(offsets, sizes)) catch refusal {
-        :refused(refusal)
-      }
-
-      expect outcome == model.swap(offsets, sizes)
+      expect outcome_of(edit client, :swap(offsets, sizes)) == model.swap(offsets, sizes)
       expect_heap_to_match(model)
     }
 

@@ -4,6 +4,7 @@
 import cores
 import ./holes { Client, Heap }
 import ./model { Model, expect_heap_to_match }
+import ./test/support/checks { retries_in }
 
 test "threads that free neighbors and allocate at once get separate bytes, and all succeed" {
   with Heap = holes.new(12, zones: each(1, 3)) {
@@ -134,9 +135,9 @@ test "threads that keep swapping in a tight region are never refused, or count m
     held = simulate(only: [], () => cores.map(sets, first => {
       var client = Client(), mine = copy first
       for _ in 0..6 {
-        before = repeats_of(client)
+        before = retries_in(client.contention)
         mine = client.swap(mine, [2, 2])
-        expect repeats_of(client) - before <= 3
+        expect retries_in(client.contention) - before <= 3
       }
 
       mine
@@ -177,10 +178,4 @@ test "threads that shrink one block, and free the next, leave the smallest size 
     expect model.give(0, 2)
     expect_heap_to_match(model)
   }
-}
-
-fn repeats_of(client: Client) -> Int {
-  client.contention.holes_lost
-    + client.contention.holes_missed
-    + client.contention.neighbors_changed
 }

@@ -1,4 +1,4 @@
-fn span(start: Size, end: Size) -> Span { Span { start, end } }
+import ./helpers { span }
 
 fn seams_of(zone: Zone) -> List<Seam> { zone.seams.list().sorted_by(seam => seam.address) }
 

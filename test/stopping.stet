@@ -3,10 +3,7 @@
 
 import holes { Block, Client, Heap }
 import tasks
-
-fn check(is_true: Bool, rule: Str) {
-  if not is_true { panic("broken: {rule}") }
-}
+import ./support/checks { check }
 
 fn swap_forever(first: [Size], takes_turns: Bool) {
   var client = Client(takes_turns), held = first.map(offset => offset)

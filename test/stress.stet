@@ -3,6 +3,7 @@
 import cores
 import holes { Block, Client, Contention, Heap }
 import random
+import ./support/checks { check }
 
 const threads = 8
 const rounds = 50_000
@@ -78,10 +79,6 @@ fn churn(edit client: Client, thread: Int, mix: Mix) {
     if mix.has_swaps and rng.below(4) == 0 { swap_some(edit client, thread, edit rng, edit held) }
     if mix.has_shrinks { shrink_one(edit client, thread, edit rng, edit held) }
   }
-}
-
-fn check(is_true: Bool, rule: Str) {
-  if not is_true { panic("broken: {rule}") }
 }
 
 // Ordinary Clients race, while those that take turns seldom overlap with one another.

@@ -5,17 +5,9 @@ import holes { Block, Client, Heap }
 import random
 import shared_memory
 import sorted { SortedMap }
+import ./support/checks { check, retries_in }
 
 const mib = 1 << 20
-
-fn check(is_true: Bool, rule: Str) {
-  if not is_true { panic("broken: {rule}") }
-}
-
-fn repeats_of(client: Client) -> Int {
-  counts = client.contention
-  counts.holes_lost + counts.holes_missed + counts.neighbors_changed
-}
 
 // The end of each block in use, by its start. A thread signs for a block after it gets it, and off
 // before it gives it back.
@@ -40,9 +32,9 @@ fn keep_resizing(keeps_ledger: Bool) {
       for offset in held { Owners.sign_off(offset) }
     }
 
-    before = repeats_of(client)
+    before = retries_in(client.contention)
     held = client.swap(held, sizes)
-    check(repeats_of(client) - before <= 3, "a swap counts three at most")
+    check(retries_in(client.contention) - before <= 3, "a swap counts three at most")
     if keeps_ledger {
       for offset in held { Owners.sign_for(offset, mib) }
     }
@@ -132,7 +124,7 @@ fn time_large_swap(shape: Shape, count: Int) -> Duration {
       check(in_use.get(offset) == sizes[at], "each block has its size")
     }
 
-    check(repeats_of(client) == 0, "a swap that runs alone counts nothing")
+    check(retries_in(client.contention) == 0, "a swap that runs alone counts nothing")
     took
   }
 }
