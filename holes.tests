@@ -1,5 +1,3 @@
-import sim
-import tasks
 import ./helpers { hole, outcome_of, span, used }
 import ./model { Model, expect_heap_to_match }
 import ./plans { Merge }
@@ -115,54 +113,6 @@ test "a Client counts each time that it repeats work, and keeps counting from ca
       expect client.contention
         == Contention { holes_lost: times, holes_missed: times, neighbors_changed: times }
     }
-  }
-}
-
-test "a Client from a heap of another shape is stopped before it changes anything" {
-  sim.allow_panics(1)
-  stranger = with Heap = new(128) { Client() }
-  with Heap = new(64) {
-    _ = Client().allocate(8)
-    frees = each(false, true)
-    expect tasks.isolated(() => {
-      var client = copy stranger
-      if frees { client.free(0) } else { _ = client.allocate(8) }
-    }) fails tasks.StopReport { .. }
-
-    expect blocks() == [used(0, 8), hole(8, 56)]
-  }
-}
-
-test "a Client from another heap is stopped however many calls it has made" {
-  sim.allow_panics(1)
-  stranger = with Heap = new(128) {
-    var client = Client(takes_turns: each(false, true))
-    for _ in 0..each(30..34) { _ = client.allocate(1) }
-    client
-  }
-
-  with Heap = new(64) {
-    expect tasks.isolated(() => {
-      var client = copy stranger
-      _ = client.allocate(8)
-    }) fails tasks.StopReport { .. }
-  }
-}
-
-test "a Client from a smaller heap is stopped, and doesn't refuse what's beyond its own heap" {
-  sim.allow_panics(1)
-  stranger = with Heap = new(64) { Client(takes_turns: each(false, true)) }
-  with Heap = new(1024) {
-    for _ in 0..2 { _ = Client().allocate(100) }
-    (frees, number) = each((false, 8), (false, 100), (true, 100))
-    expect tasks.isolated(() => {
-      var client = copy stranger
-      if frees {
-        outcome_of(edit client, :free(number))
-      } else {
-        outcome_of(edit client, :allocate(number))
-      }
-    }) fails tasks.StopReport { .. }
   }
 }
 

@@ -198,7 +198,7 @@ fn every_picture(size: Size) -> List<Text> {
 }
 
 // Returns a request for each size that could fit, and one to free each offset.
-fn every_request(capacity: Size) -> List<Request> {
+fn every_allocation_and_free(capacity: Size) -> List<Request> {
   var requests = List<Request>()
   for n in 0..capacity { requests.extend([:allocate(n + 1), :free(n)]) }
   requests
@@ -206,9 +206,9 @@ fn every_request(capacity: Size) -> List<Request> {
 
 expect every_picture(2).sorted() == ["..", ".b", "a.", "aa", "ab"]
 
-test "every interleaving of every two calls, on every heap of five bytes" {
+test "every interleaving of every two allocations or frees, on every heap of five bytes" {
   set_time_limit(120s)
-  requests = every_request(5)
+  requests = every_allocation_and_free(5)
   for picture in every_picture(5) {
     for i, first in requests {
       for second in requests[i..] { explore(picture, 3, [first, second]) }
@@ -216,9 +216,9 @@ test "every interleaving of every two calls, on every heap of five bytes" {
   }
 }
 
-test "every interleaving of every three calls, on every heap of three bytes" {
+test "every interleaving of every three allocations or frees, on every heap of three bytes" {
   set_time_limit(120s)
-  requests = every_request(3)
+  requests = every_allocation_and_free(3)
   for picture in every_picture(3) {
     for i, first in requests {
       for j in i..requests.size {
@@ -268,7 +268,7 @@ test "every interleaving of a swap with an allocation or a free, on every heap o
   set_time_limit(120s)
   for picture in every_picture(4) {
     for swap in every_swap(starts_in(picture), 4) {
-      for other in every_request(4) { explore(picture, 3, [swap, other]) }
+      for other in every_allocation_and_free(4) { explore(picture, 3, [swap, other]) }
     }
   }
 }
@@ -346,7 +346,9 @@ test "every interleaving of a shrink with an allocation, a free or a shrink, on 
   for picture in every_picture(5) {
     shrinks = every_shrink(picture)
     for i, shrink in shrinks {
-      for other in every_request(5) + shrinks[i..] { explore(picture, 3, [shrink, other]) }
+      for other in every_allocation_and_free(5) + shrinks[i..] {
+        explore(picture, 3, [shrink, other])
+      }
     }
   }
 }
@@ -355,7 +357,7 @@ test "every interleaving of a shrink with any two of those, on every heap of thr
   set_time_limit(120s)
   for picture in every_picture(3) {
     shrinks = every_shrink(picture)
-    requests = shrinks + every_request(3)
+    requests = shrinks + every_allocation_and_free(3)
     for i, shrink in shrinks {
       for j in i..requests.size {
         for third in requests[j..] { explore(picture, 3, [shrink, requests[j], third]) }

@@ -111,14 +111,15 @@ test "a free isn't held back by a Client that keeps asking for the room that it 
   }) is none
 }
 
+// Requests that are refused, each named for what it asks.
 type Failure =
-  | no_room
-  | too_large
-  | bad_size
-  | not_allocated
-  | no_room_for_set
-  | bad_set
-  | cant_grow
+  | allocate_more_than_is_free
+  | allocate_more_than_the_region
+  | allocate_nothing
+  | free_no_block
+  | swap_for_more_than_is_free
+  | swap_for_a_size_of_zero
+  | shrink_to_a_larger_size
 
 type Held = Int where 0 <= it <= 3
 type Tries = Int where 0 <= it <= 1000
@@ -127,13 +128,13 @@ type Tries = Int where 0 <= it <= 1000
 fn try_in_vain(edit client: Client, held: Int, failure: Failure) {
   offsets = List.filled_by(held, _ => client.allocate(1))
   match failure {
-    :no_room => expect client.allocate(64) fails :no_room
-    :too_large => expect client.allocate(65) fails :no_room
-    :bad_size => expect client.allocate(0) fails :bad_size
-    :not_allocated => expect client.free(63) fails :not_allocated
-    :no_room_for_set => expect client.swap([], [32, 32]) fails :no_room
-    :bad_set => expect client.swap([], [1, 0]) fails :bad_size
-    :cant_grow => expect client.shrink(0, 2) fails :too_large
+    :allocate_more_than_is_free => expect client.allocate(64) fails :no_room
+    :allocate_more_than_the_region => expect client.allocate(65) fails :no_room
+    :allocate_nothing => expect client.allocate(0) fails :bad_size
+    :free_no_block => expect client.free(63) fails :not_allocated
+    :swap_for_more_than_is_free => expect client.swap([], [32, 32]) fails :no_room
+    :swap_for_a_size_of_zero => expect client.swap([], [1, 0]) fails :bad_size
+    :shrink_to_a_larger_size => expect client.shrink(0, 2) fails :too_large
   }
 
   for offset in offsets { client.free(offset) }

@@ -1,5 +1,3 @@
-import sim
-import tasks
 import ./helpers { fill, hole, used }
 import ./holes { Client }
 
@@ -188,15 +186,6 @@ test "every kind of call works on a heap with one byte and more zones than that"
       == "[allocated(0), refused(no hole is large enough), shrunk, swapped([0]), freed]"
     expect holes.blocks() == [hole(0, 1)]
   }
-}
-
-test "a call from a heap of another shape is stopped" {
-  sim.allow_panics(1)
-  stranger = with Heap = holes.new(128) { Call(:allocate(8)) }
-  expect tasks.isolated(() => {
-    var call = copy stranger
-    call.step()
-  }) fails tasks.StopReport { .. }
 }
 
 test "a swap inside one zone locks no other" {

@@ -5,7 +5,7 @@ import cores
 import runtime
 import sim
 import tasks
-import ./helpers { hole, outcome_of, used }
+import ./helpers { fill, hole, outcome_of, used }
 import ./holes { Client, Heap }
 import ./shard { Shard }
 import ./stepping { Call, Request }
@@ -120,6 +120,42 @@ test "of any heaps, made on any threads, a Client or a Call works with just its 
       }
     }
   }
+}
+
+test "a Client from a heap of another shape is stopped before it changes anything" {
+  sim.allow_panics(1)
+  stranger = with Heap = holes.new(128) { Client() }
+  with Heap = holes.new(64) {
+    fill([8])
+    expect_client_to_panic(stranger, each(Request.allocate(8), :free(0)))
+    expect holes.blocks() == [used(0, 8), hole(8, 56)]
+  }
+}
+
+test "a Client from another heap is stopped however many calls it has made" {
+  sim.allow_panics(1)
+  stranger = with Heap = holes.new(128) {
+    var client = Client(takes_turns: each(false, true))
+    for _ in 0..each(30..34) { _ = client.allocate(1) }
+    client
+  }
+
+  with Heap = holes.new(64) { expect_client_to_panic(stranger, :allocate(8)) }
+}
+
+test "a Client from a smaller heap is stopped, and doesn't refuse what's beyond its own heap" {
+  sim.allow_panics(1)
+  stranger = with Heap = holes.new(64) { Client(takes_turns: each(false, true)) }
+  with Heap = holes.new(1024) {
+    fill([100, 100])
+    expect_client_to_panic(stranger, each(Request.allocate(8), :allocate(100), :free(100)))
+  }
+}
+
+test "a call from a heap of another shape is stopped" {
+  sim.allow_panics(1)
+  stranger = with Heap = holes.new(128) { Call(:allocate(8)) }
+  with Heap = heap_of_64() { expect_step_to_panic(stranger) }
 }
 
 fn heap_of_64() -> List<Shard> { holes.new(64, alignment: 8, zones: 4) }
