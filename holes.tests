@@ -1,5 +1,4 @@
-import ./helpers { hole, outcome_of, span, used }
-import ./model { Model, expect_heap_to_match }
+import ./helpers { hole, span, used }
 import ./plans { Merge }
 
 test "a heap has single bytes and 32 zones, unless it's given another layout" {
@@ -113,38 +112,6 @@ test "a Client counts each time that it repeats work, and keeps counting from ca
       expect client.contention
         == Contention { holes_lost: times, holes_missed: times, neighbors_changed: times }
     }
-  }
-}
-
-type Small = Int where 1 <= it <= 12
-type Action = allocate(Small) | free_a_block(u8) | free_anywhere(Small)
-
-test "calls that run alone agree with a plain heap" (
-  quarters: Small,
-  alignment: Small,
-  zones: Small,
-  takes_turns: Bool,
-  actions: List<Action>,
-) {
-  capacity = 4 * quarters * alignment
-  var model = Model(capacity, alignment)
-  with Heap = new(capacity, alignment, zones) {
-    var client = Client(takes_turns)
-    for action in actions {
-      (outcome, expected) = match action {
-        :allocate(size) => (outcome_of(edit client, :allocate(size)), model.allocate(size))
-        :free_a_block(pick) => {
-          offset = model.blocks()[Int(pick) % model.blocks().size].offset
-          (outcome_of(edit client, :free(offset)), model.free(offset))
-        }
-        :free_anywhere(offset) => (outcome_of(edit client, :free(offset)), model.free(offset))
-      }
-
-      expect outcome == expected
-      expect_heap_to_match(model)
-    }
-
-    expect client.contention == Contention {}
   }
 }
 

@@ -2,6 +2,7 @@
 
 import ./holes { Block, Heap, Outcome }
 import ./shard { Shard }
+import ./stepping { Request }
 
 // Says, for each byte, the offset of the block that has it. Holes aren't stored, so there's nothing
 // to split or merge.
@@ -87,6 +88,15 @@ pub fn Model.swap(edit self, offsets: [Int], sizes: [Int]) -> Outcome {
 
   self = after
   :swapped(placed)
+}
+
+pub fn Model.answer(edit self, request: Request) -> Outcome {
+  match request {
+    :allocate(size) => @allocate(size)
+    :free(offset) => @free(offset)
+    :swap(offsets, sizes) => @swap(offsets, sizes)
+    :shrink(offset, size) => @shrink(offset, size)
+  }
 }
 
 // Expects the heap to have the model's blocks, each with both of its tags in the right zones and

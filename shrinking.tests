@@ -1,8 +1,8 @@
-// Shrinks that run alone. interleavings.tests has those that overlap other calls.
+// Examples of shrinks that run alone. alone.tests has generated ones, and interleavings.tests has
+// those that overlap other calls.
 
-import ./helpers { fill, hole, outcome_of, span, used }
+import ./helpers { fill, hole, span, used }
 import ./holes { Client, Contention, Heap }
-import ./model { Model, expect_heap_to_match }
 import ./plans { Merge }
 
 with Heap = holes.new(64, alignment: 8, zones: 4) catch _ { panic("the layout is good") }
@@ -82,47 +82,5 @@ test "the largest region can be shrunk by one byte, or to one" {
       client.shrink(0, size)
       expect holes.blocks() == [used(0, size), hole(size, capacity - size)]
     }
-  }
-}
-
-type Small = Int where 1 <= it <= 12
-type Number = Int where -1 <= it <= 40
-type Action = allocate(Number) | free(u8) | shrink_a_block(u8, u8) | shrink_anywhere(Number, Number)
-
-test "shrinks that run alone agree with a plain heap" (
-  eighths: Small,
-  alignment: Small,
-  zones: Small,
-  takes_turns: Bool,
-  actions: List<Action>,
-) {
-  capacity = 8 * eighths * alignment
-  var model = Model(capacity, alignment)
-  with Heap = holes.new(capacity, alignment, zones) {
-    var client = Client(takes_turns)
-    for action in actions {
-      blocks = model.blocks()
-      match action {
-        :allocate(size) => if model.allocate(size) is :allocated(offset) {
-          expect client.allocate(size) == offset
-        }
-        :free(pick) => {
-          offset = blocks[Int(pick) % blocks.size].offset
-          if model.free(offset) is :freed { client.free(offset) }
-        }
-        :shrink_a_block(pick, bytes) => {
-          block = blocks[Int(pick) % blocks.size]
-          size = 1 + Int(bytes) % (block.size + 1)
-          expect outcome_of(edit client, :shrink(block.offset, size))
-            == model.shrink(block.offset, size)
-        }
-        :shrink_anywhere(offset, size) =>
-          expect outcome_of(edit client, :shrink(offset, size)) == model.shrink(offset, size)
-      }
-
-      expect_heap_to_match(model)
-    }
-
-    expect client.contention == Contention {}
   }
 }

@@ -1,6 +1,5 @@
-import ./helpers { fill, hole, outcome_of, used }
+import ./helpers { fill, hole, used }
 import ./holes { Client }
-import ./model { Model, expect_heap_to_match }
 
 with Heap = holes.new(64, alignment: 8, zones: 4) catch _ { panic("the layout is good") }
 
@@ -51,38 +50,4 @@ test "a swap's blocks are ordinary ones, which any Client can free or swap" {
   expect Client().swap([], [16, 16]) == [0, 16]
   Client().free(0)
   expect Client(takes_turns: true).swap([16], [64]) == [0]
-}
-
-type Small = Int where 1 <= it <= 12
-type Wanted = Int where 0 <= it <= 12
-data Trade { picks: (u8?, u8?, u8?), stray: u8, sizes: List<Wanted> }
-
-test "swaps that run alone agree with a plain heap" (
-  eighths: Small,
-  alignment: Small,
-  zones: Small,
-  trades: List<Trade>,
-) {
-  capacity = 8 * eighths * alignment
-  var model = Model(capacity, alignment)
-  with Heap = holes.new(capacity, alignment, zones) {
-    var client = Client()
-    for trade in trades {
-      // Most of the offsets and sizes are good ones, or few swaps would be made.
-      var in_use = model.blocks().filter(block => not block.is_free), offsets = List<Int>()
-      for pick in [trade.picks.0, trade.picks.1, trade.picks.2] {
-        if pick is some(n) and not in_use.is_empty() {
-          offsets.push(in_use.remove(Int(n) % in_use.size).offset)
-        }
-      }
-
-      if trade.stray % 16 == 1 { offsets.push(Int(trade.stray) / 16) }
-      sizes =
-        trade.sizes.first_items(6).map(size => if trade.stray == 2 { size } else { 2 * size + 1 })
-      expect outcome_of(edit client, :swap(offsets, sizes)) == model.swap(offsets, sizes)
-      expect_heap_to_match(model)
-    }
-
-    expect client.contention == Contention {}
-  }
 }
