@@ -140,6 +140,7 @@ fn Bin.remove_other(edit self, hole: Span) -> Bool {
   @others.remove((hole.size(), hole.start)) is not none
 }
 
+// Only tests use this, directly or through `Shard.list_holes`.
 pub fn Bin.list(self) -> List<Span> {
   others = @others.keys().map(((size, start)) => Span { start, end: start + size })
   (@rack.list().map(number => @packing.unpack(number)) + others).sorted_by(

@@ -273,7 +273,7 @@ pub fn Client.swap(edit self, offsets: [Int], sizes: [Int]) -> List<Size> fails 
 
     // This is why the call counts three at most.
     invariant swap.is_on_course()
-      and @contention.total() == (old @contention).total() + swap.repeats
+      and @contention.total() == (old @contention).total() + swap.retries
 
     swap.advance(@layout, edit @contention)
   }

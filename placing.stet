@@ -7,22 +7,22 @@ import ./plans { Merge, Span, Split }
 
 // What a swap asks for. `sizes` are rounded up, but for any that's larger than the region.
 // `largest_first` has their positions, in the order in which they're placed.
-internal data Order {
+internal data SwapRequest {
   offsets: List<Size> = [],
   sizes: List<Int> = [],
   largest_first: List<Size> = [],
 }
 
-pub spec fn has_no_repeats(offsets: [Int]) -> Bool {
+pub spec fn has_no_duplicates(offsets: [Int]) -> Bool {
   every j in 0..offsets.size {
     every i in 0..j { offsets[i] != offsets[j] }
   }
 }
 
-// Whether this is the order for these lists, with a turn for every size.
-pub spec fn Order.is_for(self, layout: Layout, offsets: [Int], sizes: [Int]) -> Bool {
+// Whether this is the request for these lists, with a turn for every size.
+pub spec fn SwapRequest.is_for(self, layout: Layout, offsets: [Int], sizes: [Int]) -> Bool {
   @offsets == offsets
-    and has_no_repeats(offsets)
+    and has_no_duplicates(offsets)
     and @sizes.size == sizes.size
     and (every at, size in sizes {
       size >= 1
@@ -37,18 +37,18 @@ pub spec fn Order.is_for(self, layout: Layout, offsets: [Int], sizes: [Int]) -> 
 }
 
 // Fails if the lists are wrong whatever blocks the heap has.
-pub fn Order.new(layout: Layout, offsets: [Int], sizes: [Int]) -> Order fails Refusal {
+pub fn SwapRequest.new(layout: Layout, offsets: [Int], sizes: [Int]) -> SwapRequest fails Refusal {
   claim if succeeds { result.is_for(layout, offsets, sizes) }
   claim (fails :bad_size) == any size in sizes { size < 1 }
   claim never fails :no_room
   claim if fails :not_allocated {
-    not has_no_repeats(offsets) or any offset in offsets { not 0 <= offset < layout.capacity }
+    not has_no_duplicates(offsets) or any offset in offsets { not 0 <= offset < layout.capacity }
   }
 
   if sizes.any(size => size < 1) { fail :bad_size }
   var listed = Set<Size>()
   for done, offset in offsets {
-    invariant listed.keys() == offsets[..done] and has_no_repeats(offsets[..done])
+    invariant listed.keys() == offsets[..done] and has_no_duplicates(offsets[..done])
 
     if not 0 <= offset < layout.capacity or listed.has(offset) { fail :not_allocated }
     listed.add(offset)
@@ -57,7 +57,7 @@ pub fn Order.new(layout: Layout, offsets: [Int], sizes: [Int]) -> Order fails Re
   rounded = sizes.map(size => if size > layout.capacity { size } else { layout.block_size(size) })
   var largest_first = List<Size>.filled_by(sizes.size, at => at)
   largest_first.sort_by_int(at => -rounded[at])
-  Order { offsets: listed.keys(), sizes: rounded, largest_first }
+  SwapRequest { offsets: listed.keys(), sizes: rounded, largest_first }
 }
 
 // What a swap has seen. It may be of different moments, and so contradict itself.
@@ -82,8 +82,8 @@ pub fn Survey.note_block(edit self, merge: Merge) {
 }
 
 // Returns the smallest size that has yet to have a hole found for it, if any hole could fit that.
-pub fn Survey.next_size(self, layout: Layout, order: Order) -> Size? {
-  size = order.sizes[try order.largest_first.get(order.sizes.size - 1 - @found.size)]
+pub fn Survey.next_size(self, layout: Layout, request: SwapRequest) -> Size? {
+  size = request.sizes[try request.largest_first.get(request.sizes.size - 1 - @found.size)]
   if size > layout.capacity { none } else { size }
 }
 
@@ -102,8 +102,8 @@ internal data Plan {
 }
 
 // Returns none if the placing rule leaves a size without a hole.
-pub fn Survey.plan(self, layout: Layout, order: Order) -> Plan? {
-  claim if result is some(plan) { plan.offsets.size == order.sizes.size }
+pub fn Survey.plan(self, layout: Layout, request: SwapRequest) -> Plan? {
+  claim if result is some(plan) { plan.offsets.size == request.sizes.size }
 
   var locks = SortedSet<Size>.new()
 
@@ -112,10 +112,10 @@ pub fn Survey.plan(self, layout: Layout, order: Order) -> Plan? {
   for hole in @found { _ = holes.put((hole.size(), hole.start), :found) }
   for start, end in @free_blocks(layout, edit locks) { _ = holes.put((end - start, start), :made) }
 
-  var offsets = List<Size>.filled(order.sizes.size, 0), chosen = List<Span>()
-  for at in order.largest_first {
-    (size, start) = copy (try holes.iter().at_least((order.sizes[at], 0)).first()).key
-    split = Split(Span { start, end: start + size }, order.sizes[at])
+  var offsets = List<Size>.filled(request.sizes.size, 0), chosen = List<Span>()
+  for at in request.largest_first {
+    (size, start) = copy (try holes.iter().at_least((request.sizes[at], 0)).first()).key
+    split = Split(Span { start, end: start + size }, request.sizes[at])
     if holes.remove((size, start)) == :found { chosen.push(split.hole) }
     if not split.rest().is_empty() { _ = holes.put((split.rest().size(), split.cut), :made) }
     for key in split.locks(layout).keys() { _ = locks.add(key) }

@@ -11,24 +11,24 @@ fn survey_of(merges: [Merge], found: [Span]) -> Survey {
 }
 
 test "sizes are rounded up before they're ranked, and equal ones keep their order" {
-  order = Order(small(), [], [3, 20, 8, 1 << 62, 24])
-  expect order.sizes == [8, 24, 8, 1 << 62, 24] and order.largest_first == [3, 1, 4, 0, 2]
+  request = SwapRequest(small(), [], [3, 20, 8, 1 << 62, 24])
+  expect request.sizes == [8, 24, 8, 1 << 62, 24] and request.largest_first == [3, 1, 4, 0, 2]
 }
 
 test "a bad size is reported before a bad offset" {
   offsets: List<Int> = each([-1], [64], [8, 0, 8])
-  expect Order(small(), offsets, [8, each(0, Int.min_value())]) fails :bad_size
-  expect Order(small(), offsets, [100]) fails :not_allocated
+  expect SwapRequest(small(), offsets, [8, each(0, Int.min_value())]) fails :bad_size
+  expect SwapRequest(small(), offsets, [100]) fails :not_allocated
 }
 
 test "holes are sought for the smallest size first, and a neighbor doesn't count as one" {
-  order = Order(small(), [8], [16, 65, 8])
+  request = SwapRequest(small(), [8], [16, 65, 8])
   var survey = survey_of([Merge { block: span(8, 16), hole: span(0, 16) }], [span(0, 8)])
-  expect survey.next_size(small(), order) == 8
+  expect survey.next_size(small(), request) == 8
   survey.note_hole(span(24, 32))
-  expect survey.next_size(small(), order) == 16
+  expect survey.next_size(small(), request) == 16
   survey.note_hole(span(40, 64))
-  expect survey.next_size(small(), order) is none
+  expect survey.next_size(small(), request) is none
 }
 
 test "blocks merge with each other and with the hole between them" {
@@ -39,13 +39,13 @@ test "blocks merge with each other and with the hole between them" {
   ]
 
   survey = survey_of(merges, [])
-  expect survey.plan(small(), Order(small(), [0, 24, 16], [8, 24]))?.offsets == [24, 0]
-  expect survey.plan(small(), Order(small(), [0, 24, 16], [33])) is none
+  expect survey.plan(small(), SwapRequest(small(), [0, 24, 16], [8, 24]))?.offsets == [24, 0]
+  expect survey.plan(small(), SwapRequest(small(), [0, 24, 16], [33])) is none
 }
 
 test "a plan relies on, and locks, only the holes that it takes" {
   survey = survey_of([], [span(0, 24), span(32, 64)])
-  expect survey.plan(small(), Order(small(), [], [8, 16]))
+  expect survey.plan(small(), SwapRequest(small(), [], [8, 16]))
     == Plan { offsets: [16, 0], merges: [], holes: [span(0, 24)], locks: [0, 1, 4, 5] }
 }
 
@@ -67,7 +67,7 @@ test "a survey that contradicts itself is planned without a panic" (
   })
 
   survey = survey_of(merges, found.map(((start, length)) => span_from(start, length)))
-  if survey.plan(small(), Order(small(), [], sizes.map(size => size + 1))) is some(plan) {
+  if survey.plan(small(), SwapRequest(small(), [], sizes.map(size => size + 1))) is some(plan) {
     expect plan.offsets.size == sizes.size and plan.locks.all(key => key <= small().last_bin())
   }
 }

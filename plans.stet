@@ -126,8 +126,8 @@ pub inline fn Merge.locks_in_zone(self, layout: Layout) -> (Size, Size, Size, Si
   )
 }
 
-// Cuts `block` short where `hole` starts. That hole is the rest of the block, joined with any hole
-// that follows it.
+// The plan for a `steps.ShrinkRequest`. It cuts `block` short where `hole` starts. That hole is the
+// rest of the block, joined with any hole that follows it.
 internal data Shrink { block: Span, hole: Span }
   where block.start < hole.start < block.end <= hole.end
 

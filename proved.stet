@@ -10,7 +10,7 @@ part proved_swaps
 import ./holes { Client, Contention, Heap, Outcome }
 import ./layout { Layout }
 import ./pace
-import ./placing { Order }
+import ./placing { SwapRequest }
 import ./plans { Merge, Shrink, Span, Split }
 import ./rules { are_apart, is_block, is_hole, is_merged, is_sound, is_split, is_unchanged }
 import ./stepping { Progress, Request }
@@ -217,11 +217,11 @@ spec fn is_stage_of(layout: Layout, request: Request, stage: Stage) -> Bool {
       is_block_for(layout, size, split.block().size()) and split.hole.suits(layout)
     (:free(offset), :read_start(start)) => start == offset
     (:free(offset), :read_end(merge) | :merge(merge)) => merge.block.start == offset
-    (:shrink(offset, size), :read_to_shrink(trim)) => trim.start == offset
+    (:shrink(offset, size), :read_to_shrink(asked)) => asked.start == offset
       and if size > layout.capacity {
-        trim.size == size
+        asked.size == size
       } else {
-        is_block_for(layout, size, trim.size)
+        is_block_for(layout, size, asked.size)
       }
     (:shrink(offset, size), :read_end_to_shrink(shrink) | :shrink(shrink)) =>
       shrink.block.start == offset and is_block_for(layout, size, shrink.kept().size())
@@ -251,13 +251,13 @@ fn look(edit heap: Whole, request: Request, stage: Stage) -> Stage {
 
   // Rounding a size up never makes it too large for a block that it fitted.
   proof if request is :shrink(_, size)
-      and stage is :read_to_shrink(trim)
-      and size_at(was, trim.start) > 0 {
-    spec block = Span { start: trim.start, end: trim.start + size_at(was, trim.start) }
+      and stage is :read_to_shrink(asked)
+      and size_at(was, asked.start) > 0 {
+    spec block = Span { start: asked.start, end: asked.start + size_at(was, asked.start) }
     rules.no_byte_is_shared(was, block, block)
     plans.has_aligned_size(was.shape, block)
     if size <= was.shape.capacity {
-      rounding_skips_no_size(was.shape, size, trim.size, block.size())
+      rounding_skips_no_size(was.shape, size, asked.size, block.size())
     }
   }
 
@@ -306,9 +306,9 @@ fn try_shrink(edit heap: Whole, shrink: Shrink) -> Stage {
   claim if is_current { result == :done(:shrunk) }
   claim if is_current { rules.is_shrunk(was, heap, shrink) }
   claim if not is_current {
-    result is :read_to_shrink(trim)
-      and trim.start == shrink.block.start
-      and trim.size == shrink.kept().size()
+    result is :read_to_shrink(asked)
+      and asked.start == shrink.block.start
+      and asked.size == shrink.kept().size()
   }
 
   claim if not is_current { is_unchanged(was, heap) }

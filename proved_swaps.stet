@@ -37,7 +37,7 @@ spec fn are_good(sizes: [Int]) -> Bool {
 }
 
 spec fn are_in_use(offsets: [Int], heap: Whole) -> Bool {
-  placing.has_no_repeats(offsets) and every offset in offsets { size_at(heap, offset) > 0 }
+  placing.has_no_duplicates(offsets) and every offset in offsets { size_at(heap, offset) > 0 }
 }
 
 // Each size has a block of its own, which isn't one that was kept. The blocks that were given back
@@ -60,7 +60,7 @@ spec fn size_kept(offsets: [Int], heap: Whole, address: Size) -> Int {
 
 // All that a step relies on from the swap's earlier steps. No other call can make it false.
 spec fn is_swap_of(layout: Layout, offsets: [Int], sizes: [Int], swap: Swap) -> Bool {
-  swap.order.is_for(layout, offsets, sizes) and swap.has_offset_for_each_size()
+  swap.request.is_for(layout, offsets, sizes) and swap.has_offset_for_each_size()
 }
 
 fn start_swap(heap: Whole, offsets: [Int], sizes: [Int]) -> Swap {
@@ -143,7 +143,7 @@ fn try_commit(edit heap: Whole, offsets: [Int], sizes: [Int], edit swap: Swap) {
   var expected = copy heap
   advance_swap(edit heap, edit swap)
   if swap.stage is :done(:swapped(placed)) {
-    carry_out(edit expected, offsets, sizes, swap.order, placed)
+    carry_out(edit expected, offsets, sizes, swap.request, placed)
     prove identical(heap, expected)
   }
 }
@@ -162,7 +162,7 @@ fn try_finally(edit heap: Whole, offsets: [Int], sizes: [Int], edit swap: Swap) 
   var expected = copy heap
   advance_swap(edit heap, edit swap)
   if swap.stage is :done(:swapped(placed)) {
-    carry_out(edit expected, offsets, sizes, swap.order, placed)
+    carry_out(edit expected, offsets, sizes, swap.request, placed)
     prove identical(heap, expected)
   } else {
     prove identical(heap, was)
@@ -179,25 +179,25 @@ fn really_carry_out(
   edit heap: Whole,
   _offsets: [Int],
   _sizes: [Int],
-  order: Order,
+  request: SwapRequest,
   placed: [Size],
 ) {
   layout = heap.shape
-  with Heap = edit heap { swaps.carry_out(layout, order, placed) }
+  with Heap = edit heap { swaps.carry_out(layout, request, placed) }
 }
 
 // The real loops can't have invariants about the heap, which they only reach through its port. So
 // these have them, and are proved to do the same.
-fn carry_out(edit heap: Whole, offsets: [Int], sizes: [Int], order: Order, placed: [Size]) {
+fn carry_out(edit heap: Whole, offsets: [Int], sizes: [Int], request: SwapRequest, placed: [Size]) {
   spec was = old heap
   proved require is_sound(was)
-    and order.is_for(was.shape, offsets, sizes)
+    and request.is_for(was.shape, offsets, sizes)
     and placed.size == sizes.size
   claim same as really_carry_out
   claim heap.shape == was.shape and is_sound(heap)
   claim are_in_use(offsets, was) and is_swapped(offsets, sizes, placed, was, heap)
 
-  for done, offset in order.offsets {
+  for done, offset in request.offsets {
     invariant every i in 0..done { size_at(was, offsets[i]) > 0 }
     invariant every address: Size {
       size_at(heap, address) == size_kept(offsets[..done], was, address)
@@ -207,11 +207,11 @@ fn carry_out(edit heap: Whole, offsets: [Int], sizes: [Int], order: Order, place
   }
 
   spec freed = heap
-  spec ranked = order.largest_first
-  for done, at in order.largest_first {
+  spec ranked = request.largest_first
+  for done, at in request.largest_first {
     invariant every i in 0..done {
-      size_at(heap, placed[ranked[i]]) == order.sizes[ranked[i]]
-        and 1 <= order.sizes[ranked[i]] <= was.shape.capacity
+      size_at(heap, placed[ranked[i]]) == request.sizes[ranked[i]]
+        and 1 <= request.sizes[ranked[i]] <= was.shape.capacity
         and size_at(freed, placed[ranked[i]]) == 0
     }
 
@@ -224,7 +224,7 @@ fn carry_out(edit heap: Whole, offsets: [Int], sizes: [Int], order: Order, place
         or any i in 0..done { placed[ranked[i]] == address }
     }
 
-    allocate_at(edit heap, placed[at], order.sizes[at])
+    allocate_at(edit heap, placed[at], request.sizes[at])
   }
 }
 

@@ -183,7 +183,7 @@ pub fn Seams.list(self) -> List<Seam> {
     if @get(address) is some(seam) { result.has(seam) }
   }
 
-  claim if @is_valid() { has_no_repeats(result) }
+  claim if @is_valid() { has_no_duplicates(result) }
 
   var found = List<Seam>()
   for slot, seam in @slots {

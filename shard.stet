@@ -101,6 +101,7 @@ internal simd fn Shard.remove_hole(edit self, _key: Int, hole: Span) -> Bool {
   @bin().remove(hole)
 }
 
+// Only tests use this, to see what a bin has. They can reach a shard only through the port.
 internal fn Shard.list_holes(self, _key: Int) -> List<Span> { @bin().list() }
 
 internal fn Shard.hole_at(self, _key: Int, start: Size) -> Span? { @zone().hole_at(start) }

@@ -37,7 +37,7 @@ pub type Lock = zone(Int) | bin(Int)
 // end if that's in another zone, and merges.
 //
 // A swap reads the tags of each block that it offers, searches the bins, and swaps. If it has found
-// no room, it takes a last look at the whole heap. After three repeats, it has a final try.
+// no room, it takes a last look at the whole heap. After three retries, it has a final try.
 //
 // A shrink reads tags as a free does, and shrinks. If it has nothing to cut off, it ends at its
 // first read.

@@ -1,4 +1,4 @@
-// Each call on the heap, as a series of steps.
+// An allocation, a free or a shrink, as a series of steps. A swap's steps are in swaps.stet.
 //
 // A step takes all of its locks at once, and lets go of them all before it ends. A call first looks
 // around, one lock at a time, and makes a plan. Its last step locks what the plan touches, checks
@@ -17,7 +17,7 @@ internal type Stage =
   | read_start(Size)
   | read_end(Merge)
   | merge(Merge)
-  | read_to_shrink(Trim)
+  | read_to_shrink(ShrinkRequest)
   | read_end_to_shrink(Shrink)
   | shrink(Shrink)
   | done(Answer)
@@ -38,9 +38,10 @@ pub fn Answer.outcome(self) -> holes.Outcome {
 // A search for `size` bytes, which has got as far as the bin with this key.
 internal data Search { size: Size, bin: Size }
 
-// A request to leave the block at `start` with `size` bytes. That's rounded up, unless it's larger
-// than the region.
-internal data Trim { start: Size, size: Int } where size >= 1
+// A shrink that has yet to read its block's tags, and make a `Shrink` plan from them. It asks to
+// leave the block at `start` with `size` bytes. That's rounded up, unless it's larger than the
+// region.
+internal data ShrinkRequest { start: Size, size: Int } where size >= 1
 
 pub fn start_allocation(layout: Layout, size: Int) -> Stage {
   if size < 1 { return :done(:refused(:bad_size)) }
@@ -57,7 +58,7 @@ pub fn start_shrink(layout: Layout, offset: Int, size: Int) -> Stage {
   if size < 1 { return :done(:refused(:bad_size)) }
   if not 0 <= offset < layout.capacity { return :done(:refused(:not_allocated)) }
   rounded = if size > layout.capacity { size } else { layout.block_size(size) }
-  :read_to_shrink(Trim { start: offset, size: rounded })
+  :read_to_shrink(ShrinkRequest { start: offset, size: rounded })
 }
 
 // Takes one step, and returns the stage that follows.
@@ -93,7 +94,7 @@ pub fn advance(layout: Layout, stage: Stage, edit contention: Contention) -> Sta
       contention.neighbors_changed += 1
       :read_start(merge.block.start)
     }
-    :read_to_shrink(trim) => plan_shrink(layout, trim)
+    :read_to_shrink(request) => plan_shrink(layout, request)
     :read_end_to_shrink(shrink) => {
       merge = Heap.extend(layout.zone_of(shrink.block.end), shrink.merge())
       :shrink(Shrink { ..shrink, hole: merge.hole })
@@ -101,7 +102,7 @@ pub fn advance(layout: Layout, stage: Stage, edit contention: Contention) -> Sta
     :shrink(shrink) => {
       if commit_shrink(layout, shrink) { return :done(:shrunk) }
       contention.neighbors_changed += 1
-      :read_to_shrink(Trim { start: shrink.block.start, size: shrink.kept().size() })
+      :read_to_shrink(ShrinkRequest { start: shrink.block.start, size: shrink.kept().size() })
     }
     :done(_) => panic("a call that's done has no next step")
   }
@@ -117,7 +118,7 @@ pub fn locks_for(layout: Layout, stage: Stage) -> List<Size> {
     :read_start(start) => [layout.zone_of(start)]
     :read_end(merge) => [layout.zone_of(merge.block.end)]
     :merge(merge) => copy merge.locks(layout).keys()
-    :read_to_shrink(trim) => [layout.zone_of(trim.start)]
+    :read_to_shrink(request) => [layout.zone_of(request.start)]
     :read_end_to_shrink(shrink) => [layout.zone_of(shrink.block.end)]
     :shrink(shrink) => copy shrink.locks(layout).keys()
     :done(_) => []
@@ -310,12 +311,12 @@ fn hole_is_missing() -> never { panic("a block that's tagged as free is in its b
 // A shrink reads the tags that a free would, but has no use for the hole below its block.
 //
 // This is `simd` so that it isn't inlined, which would cost the other calls up to 1%.
-simd fn plan_shrink(layout: Layout, trim: Trim) -> Stage {
-  Merge { block, hole } = Heap.plan_merge(layout.zone_of(trim.start), layout, trim.start)
+simd fn plan_shrink(layout: Layout, request: ShrinkRequest) -> Stage {
+  Merge { block, hole } = Heap.plan_merge(layout.zone_of(request.start), layout, request.start)
     else return :done(:refused(:not_allocated))
-  if trim.size > block.size() { return :done(:refused(:too_large)) }
-  if trim.size == block.size() { return :done(:shrunk) }
-  shrink = Shrink { block, hole: Span { start: block.start + trim.size, end: hole.end } }
+  if request.size > block.size() { return :done(:refused(:too_large)) }
+  if request.size == block.size() { return :done(:shrunk) }
+  shrink = Shrink { block, hole: Span { start: block.start + request.size, end: hole.end } }
   if crosses_zones(layout, block) { :read_end_to_shrink(shrink) } else { :shrink(shrink) }
 }
 

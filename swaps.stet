@@ -7,11 +7,11 @@
 
 import ./holes { Contention, Heap, Outcome }
 import ./layout { Layout }
-import ./placing { Order, Plan, Survey }
+import ./placing { SwapRequest, Plan, Survey }
 import ./plans { Merge, Span, Split }
 import ./steps
 
-const max_repeats = 3
+const max_retries = 3
 
 // What a swap does next. A search has the key of its bin.
 internal type Stage =
@@ -24,47 +24,47 @@ internal type Stage =
   | done(Outcome)
 
 internal type Swap {
-  pub readonly order: Order = Order {},
+  pub readonly request: SwapRequest = SwapRequest {},
   survey: Survey = Survey(),
-  pub readonly repeats: Int = 0,
+  pub readonly retries: Int = 0,
   pub readonly stage: Stage,
 }
 
 pub spec fn Swap.has_offset_for_each_size(self) -> Bool {
   match @stage {
-    :commit(plan) => plan.offsets.size == @order.sizes.size
-    :done(:swapped(offsets)) => offsets.size == @order.sizes.size
+    :commit(plan) => plan.offsets.size == @request.sizes.size
+    :done(:swapped(offsets)) => offsets.size == @request.sizes.size
     else => true
   }
 }
 
 // Whether it's done, or has its final try just when it has counted three.
 pub spec fn Swap.is_on_course(self) -> Bool {
-  0 <= @repeats <= 3 and (@stage is :done(_) or (@stage is :final_try) == (@repeats == 3))
+  0 <= @retries <= 3 and (@stage is :done(_) or (@stage is :final_try) == (@retries == 3))
 }
 
 pub fn Swap.new(layout: Layout, offsets: [Int], sizes: [Int]) -> Swap {
-  claim result.repeats == 0 and result.is_on_course()
+  claim result.retries == 0 and result.is_on_course()
 
   if offsets.is_empty() and sizes.is_empty() { return Swap { stage: :done(:swapped([])) } }
-  order = Order(layout, offsets, sizes) catch refusal {
+  request = SwapRequest(layout, offsets, sizes) catch refusal {
     return Swap { stage: :done(:refused(refusal)) }
   }
 
-  stage = next_stage(layout, order, Survey())
-  Swap { order, stage }
+  stage = next_stage(layout, request, Survey())
+  Swap { request, stage }
 }
 
 // Takes one step.
 pub fn Swap.advance(edit self, layout: Layout, edit contention: Contention) {
   require @stage is not :done(_)
-  claim @order == old @order
+  claim @request == old @request
   claim if (old self).has_offset_for_each_size() { @has_offset_for_each_size() }
 
-  // Each repeat is counted once. After three, the next step is the last.
-  claim contention.total() - (old contention).total() == @repeats - old @repeats
+  // Each retry is counted once. After three, the next step is the last.
+  claim contention.total() - (old contention).total() == @retries - old @retries
   claim if (old self).is_on_course() {
-    @is_on_course() and (old @repeats < 3 or @stage is :done(_))
+    @is_on_course() and (old @retries < 3 or @stage is :done(_))
   }
 
   // Only a step that holds the whole heap refuses a swap for no room.
@@ -81,28 +81,28 @@ pub fn Swap.advance(edit self, layout: Layout, edit contention: Contention) {
     }
     :read_end(merge) => @note_block(layout, Heap.extend(layout.zone_of(merge.block.end), merge))
     :search(bin) => {
-      atomic Heap[bin] { search(layout, @order, bin, edit @survey) }
-      next_stage(layout, @order, @survey, first_bin: bin + 1)
+      atomic Heap[bin] { search(layout, @request, bin, edit @survey) }
+      next_stage(layout, @request, @survey, first_bin: bin + 1)
     }
-    :commit(plan) => match commit(layout, @order, plan) {
+    :commit(plan) => match commit(layout, @request, plan) {
       :made => :done(:swapped(plan.offsets))
       :neighbor_changed => {
         contention.neighbors_changed += 1
-        @repeat(layout, none)
+        @retry(layout, none)
       }
       :hole_lost => {
         contention.holes_lost += 1
-        @repeat(layout, none)
+        @retry(layout, none)
       }
     }
-    :last_look => match last_look(layout, @order) {
+    :last_look => match last_look(layout, @request) {
       :refused(refusal) => :done(:refused(refusal))
       :room(plan) => {
         contention.holes_missed += 1
-        @repeat(layout, plan)
+        @retry(layout, plan)
       }
     }
-    :final_try => :done(final_try(layout, @order))
+    :final_try => :done(final_try(layout, @request))
     :done(_) => panic("a call that's done has no next step")
   }
 }
@@ -119,36 +119,36 @@ pub fn Swap.locks(self, layout: Layout) -> List<Size> {
   }
 }
 
-fn Swap.next_offset(self) -> Size { @order.offsets[@survey.merges.size] }
+fn Swap.next_offset(self) -> Size { @request.offsets[@survey.merges.size] }
 
 fn Swap.note_block(edit self, layout: Layout, merge: Merge) -> Stage {
   @survey.note_block(merge)
-  next_stage(layout, @order, @survey)
+  next_stage(layout, @request, @survey)
 }
 
-// Counts a repeat, and returns the start of the next try, which may have its plan already.
-fn Swap.repeat(edit self, layout: Layout, take plan: Plan?) -> Stage {
-  @repeats += 1
+// Counts a retry, and returns the start of the next try, which may have its plan already.
+fn Swap.retry(edit self, layout: Layout, take plan: Plan?) -> Stage {
+  @retries += 1
   @survey = Survey()
-  if @repeats == max_repeats { return :final_try }
-  if take plan is some(found) { :commit(found) } else { next_stage(layout, @order, @survey) }
+  if @retries == max_retries { return :final_try }
+  if take plan is some(found) { :commit(found) } else { next_stage(layout, @request, @survey) }
 }
 
 // A swap reads each block that it offers, then searches the bins once from the bottom, and plans.
-fn next_stage(layout: Layout, order: Order, survey: Survey, first_bin: Size = 0) -> Stage {
-  if survey.merges.size < order.offsets.size { return :read_start }
-  if first_bin <= layout.last_bin() and survey.next_size(layout, order) is some(size) {
+fn next_stage(layout: Layout, request: SwapRequest, survey: Survey, first_bin: Size = 0) -> Stage {
+  if survey.merges.size < request.offsets.size { return :read_start }
+  if first_bin <= layout.last_bin() and survey.next_size(layout, request) is some(size) {
     return :search(max(first_bin, layout.bin_of(size)))
   }
 
-  :commit(survey.plan(layout, order) else return :last_look)
+  :commit(survey.plan(layout, request) else return :last_look)
 }
 
 // Finds holes for as many of the sizes as this bin can serve. The caller holds its lock. The sizes
 // only grow, so no hole is looked at twice.
-fn search(layout: Layout, order: Order, bin: Size, edit survey: Survey) {
+fn search(layout: Layout, request: SwapRequest, bin: Size, edit survey: Survey) {
   var last: Span? = none
-  while survey.next_size(layout, order) is some(size) and layout.bin_of(size) <= bin {
+  while survey.next_size(layout, request) is some(size) and layout.bin_of(size) <= bin {
     last = if last is some(hole) and hole.size() >= size {
       Heap.next_after(bin, hole)
     } else {
@@ -161,7 +161,7 @@ fn search(layout: Layout, order: Order, bin: Size, edit survey: Survey) {
 
 type Attempt = made | neighbor_changed | hole_lost
 
-fn commit(layout: Layout, order: Order, plan: Plan) -> Attempt {
+fn commit(layout: Layout, request: SwapRequest, plan: Plan) -> Attempt {
   atomic Heap[..plan.locks] {
     for merge in plan.merges {
       if steps.read_planned_block(layout, merge.block) != merge { return :neighbor_changed }
@@ -171,7 +171,7 @@ fn commit(layout: Layout, order: Order, plan: Plan) -> Attempt {
       if Heap.hole_at(layout.zone_of(hole.start), hole.start) != hole { return :hole_lost }
     }
 
-    carry_out(layout, order, plan.offsets)
+    carry_out(layout, request, plan.offsets)
   }
 
   :made
@@ -179,17 +179,17 @@ fn commit(layout: Layout, order: Order, plan: Plan) -> Attempt {
 
 type Verdict = room(Plan) | refused(holes.Refusal)
 
-fn last_look(layout: Layout, order: Order) -> Verdict {
-  survey = atomic Heap[..every_zone_and_bin(layout)] { survey_all(layout, order) }
-  judge(layout, order, survey)
+fn last_look(layout: Layout, request: SwapRequest) -> Verdict {
+  survey = atomic Heap[..every_zone_and_bin(layout)] { survey_all(layout, request) }
+  judge(layout, request, survey)
 }
 
-fn final_try(layout: Layout, order: Order) -> Outcome {
+fn final_try(layout: Layout, request: SwapRequest) -> Outcome {
   atomic Heap[..every_zone_and_bin(layout)] {
-    match judge(layout, order, survey_all(layout, order)) {
+    match judge(layout, request, survey_all(layout, request)) {
       :refused(refusal) => :refused(refusal)
       :room(plan) => {
-        carry_out(layout, order, plan.offsets)
+        carry_out(layout, request, plan.offsets)
         :swapped(plan.offsets)
       }
     }
@@ -201,23 +201,23 @@ fn every_zone_and_bin(layout: Layout) -> List<Size> {
 }
 
 // Returns none if an offset starts no block that's in use. The caller holds every zone and bin.
-fn survey_all(layout: Layout, order: Order) -> Survey? {
+fn survey_all(layout: Layout, request: SwapRequest) -> Survey? {
   var survey = Survey()
-  for offset in order.offsets { survey.note_block(try steps.read_block_at(layout, offset)) }
-  for bin in layout.zones..=layout.last_bin() { search(layout, order, bin, edit survey) }
+  for offset in request.offsets { survey.note_block(try steps.read_block_at(layout, offset)) }
+  for bin in layout.zones..=layout.last_bin() { search(layout, request, bin, edit survey) }
   survey
 }
 
-fn judge(layout: Layout, order: Order, survey: Survey?) -> Verdict {
+fn judge(layout: Layout, request: SwapRequest, survey: Survey?) -> Verdict {
   seen = survey else return :refused(:not_allocated)
-  :room(seen.plan(layout, order) else return :refused(:no_room))
+  :room(seen.plan(layout, request) else return :refused(:no_room))
 }
 
 // Makes the frees and then the allocations, one at a time. The caller holds all of their locks, and
 // knows that the plan which gave these offsets holds.
-pub fn carry_out(layout: Layout, order: Order, offsets: [Size]) {
-  for offset in order.offsets { free_at(layout, offset) }
-  for at in order.largest_first { allocate_at(layout, offsets[at], order.sizes[at]) }
+pub fn carry_out(layout: Layout, request: SwapRequest, offsets: [Size]) {
+  for offset in request.offsets { free_at(layout, offset) }
+  for at in request.largest_first { allocate_at(layout, offsets[at], request.sizes[at]) }
 }
 
 pub fn free_at(layout: Layout, start: Size) {

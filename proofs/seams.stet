@@ -22,7 +22,7 @@ spec fn mark_for(address: Size) -> u64 {
 
 spec fn is_full(group: Group) -> Bool { group.marks & top_bits == top_bits }
 
-spec fn has_no_repeats(seams: [Seam]) -> Bool {
+spec fn has_no_duplicates(seams: [Seam]) -> Bool {
   every j in 0..seams.size {
     every i in 0..j { seams[i].address != seams[j].address }
   }
