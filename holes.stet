@@ -3,6 +3,7 @@
 
 pub module
 
+import ./identity { Identity }
 import ./layout { Layout }
 import ./pace { Pace }
 import ./shard { Shard }
@@ -19,9 +20,10 @@ pub locked port Heap = Shard
 claim never uses Heap except [
   steps.advance,
   Swap.advance,
+  Heap.identity,
   Heap.layout,
   Heap.copy_zone,
-  Heap.confirm_layout,
+  Heap.check_home,
   Heap.report,
   Heap.ask_again,
   Heap.nap,
@@ -50,7 +52,7 @@ pub fn new(capacity: Int, alignment: Int = 1, zones: Int = 32) -> List<Shard> fa
     }
   }
 
-  shard.all_free(Layout(capacity, alignment, zones))
+  shard.all_free(Identity(Layout(capacity, alignment, zones)))
 }
 
 // Why a call did nothing.
@@ -95,7 +97,7 @@ internal spec fn Contention.total(self) -> Int { @holes_lost + @holes_missed + @
 // One thread's way into the heap. It holds no memory of its own, so it can be dropped at any time.
 // Its counts are its own, so that counting isn't one more thing for threads to compete over.
 pub type Client {
-  layout: Layout,
+  home: Identity,
   pace: Pace?,  // Only a Client that takes turns has one.
   pub readonly contention: Contention = Contention {},
 }
@@ -117,12 +119,15 @@ internal spec fn Client.takes_turns(self) -> Bool { @pace is not none }
 pub fn Client.new(takes_turns: Bool = false) -> Client uses Heap {
   claim result.takes_turns() == takes_turns
 
-  Client { layout: Heap.layout(0), pace: if takes_turns { Pace() } else { none } }
+  Client { home: Heap.identity(0), pace: if takes_turns { Pace() } else { none } }
 }
 
 // Returns the offset of a new block of at least `size` bytes.
 pub fn Client.allocate(edit self, size: Int) -> Size fails Refusal uses Heap {
-  claim before Client.finish(_, first) { first == steps.start_allocation((old self).layout, size) }
+  claim before Client.finish(_, first) {
+    first == steps.start_allocation((old self).home.layout, size)
+  }
+
   claim if succeeds {
     last Client.finish returned outcome and outcome == :allocated(result)
   }
@@ -131,7 +136,7 @@ pub fn Client.allocate(edit self, size: Int) -> Size fails Refusal uses Heap {
     last Client.finish returned outcome and outcome == :refused(refusal)
   }
 
-  match @finish(steps.start_allocation(@layout, size)) {
+  match @finish(steps.start_allocation(@home.layout, size)) {
     :allocated(offset) => offset
     :refused(refusal) => fail refusal
     :freed | :shrunk => panic("an allocation frees nothing")
@@ -144,7 +149,7 @@ pub fn Client.allocate(edit self, size: Int) -> Size fails Refusal uses Heap {
 // Careful: freeing an offset twice is refused only until another block starts there. After that it
 // frees the new block, whichever thread has it.
 pub fn Client.free(edit self, offset: Int) fails Refusal uses Heap {
-  claim before Client.finish(_, first) { first == steps.start_free((old self).layout, offset) }
+  claim before Client.finish(_, first) { first == steps.start_free((old self).home.layout, offset) }
   claim if succeeds {
     last Client.finish returned outcome and outcome is not :refused(_)
   }
@@ -153,7 +158,7 @@ pub fn Client.free(edit self, offset: Int) fails Refusal uses Heap {
     last Client.finish returned outcome and outcome == :refused(refusal)
   }
 
-  if @finish(steps.start_free(@layout, offset)) is :refused(refusal) { fail refusal }
+  if @finish(steps.start_free(@home.layout, offset)) is :refused(refusal) { fail refusal }
 }
 
 // Leaves the block that starts at `offset` with `size` bytes, rounded up, whichever thread
@@ -163,7 +168,7 @@ pub fn Client.free(edit self, offset: Int) fails Refusal uses Heap {
 // Careful: as with a free, a stale offset is refused only until another block starts there.
 pub fn Client.shrink(edit self, offset: Int, size: Int) fails Refusal uses Heap {
   claim before Client.finish(_, first) {
-    first == steps.start_shrink((old self).layout, offset, size)
+    first == steps.start_shrink((old self).home.layout, offset, size)
   }
 
   claim if succeeds {
@@ -177,7 +182,7 @@ pub fn Client.shrink(edit self, offset: Int, size: Int) fails Refusal uses Heap 
   // For taking turns it's one call.
   claim Client.finish.calls.size == 1
 
-  if @finish(steps.start_shrink(@layout, offset, size)) is :refused(refusal) { fail refusal }
+  if @finish(steps.start_shrink(@home.layout, offset, size)) is :refused(refusal) { fail refusal }
 }
 
 spec fn is_latest(first: Stage, stage: Stage) -> Bool {
@@ -190,7 +195,7 @@ spec fn is_latest(first: Stage, stage: Stage) -> Bool {
 
 fn Client.finish(edit self, first: Stage) -> Answer {
   // Each step goes on from the last, and the last one's outcome is the call's.
-  claim before steps.advance(layout, stage, _) { layout == old @layout and is_latest(first, stage) }
+  claim before steps.advance(home, stage, _) { home == old @home and is_latest(first, stage) }
   claim is_latest(first, :done(result))
 
   // A call waits for its turn once at most, and only before its first step.
@@ -202,16 +207,16 @@ fn Client.finish(edit self, first: Stage) -> Answer {
   claim (old self).takes_turns() or pace.Spinner.take_root never called except [Heap.nap]
 
   // Outside its steps, an ordinary Client's call takes one lock if it has no steps, or else none.
-  claim never uses Heap except [steps.advance, Pace.count_call, Heap.confirm_layout]
+  claim never uses Heap except [steps.advance, Pace.count_call, Heap.check_home]
   claim if not (old self).takes_turns() {
-    Heap.confirm_layout.calls.size == if first is :done(_) { 1 } else { 0 }
+    Heap.check_home.calls.size == if first is :done(_) { 1 } else { 0 }
   }
 
   // A call's first step checks that this is the right heap, but one that's refused on sight has
   // none. Asking the shard for turns holds up no split or merge.
-  if first is :done(_) { Heap.confirm_layout(@layout.turns_key(), @layout) }
+  if first is :done(_) { Heap.check_home(@home.layout.turns_key(), @home, :client) }
 
-  if edit @pace is some(pace) { pace.count_call(@layout) }
+  if edit @pace is some(pace) { pace.count_call(@home) }
   var stage = first
   loop {
     if stage is :done(outcome) {
@@ -219,7 +224,7 @@ fn Client.finish(edit self, first: Stage) -> Answer {
       return outcome
     }
 
-    stage = steps.advance(@layout, stage, edit @contention)
+    stage = steps.advance(@home, stage, edit @contention)
   }
 }
 
@@ -244,11 +249,11 @@ spec fn ended_with(outcome: Outcome) -> Bool {
 pub fn Client.swap(edit self, offsets: [Int], sizes: [Int]) -> List<Size> fails Refusal uses Heap {
   // The steps are those of one swap of these lists, and the last one's outcome is the call's.
   claim before Swap.new(layout, given, wanted) {
-    layout == old @layout and given == offsets and wanted == sizes
+    layout == (old @home).layout and given == offsets and wanted == sizes
   }
 
   claim Swap.new.calls.size == 1
-  claim before Swap.advance(swap, layout, _) { layout == old @layout and is_latest_swap(swap) }
+  claim before Swap.advance(swap, home, _) { home == old @home and is_latest_swap(swap) }
   claim if succeeds { ended_with(:swapped(result)) }
   claim if fails refusal { ended_with(:refused(refusal)) }
 
@@ -259,15 +264,15 @@ pub fn Client.swap(edit self, offsets: [Int], sizes: [Int]) -> List<Size> fails 
   claim before Pace.count_call { Pace.count_call never called and Swap.advance never called }
   claim Pace.count_call.calls.size == if (old self).takes_turns() { 1 } else { 0 }
   claim never uses pace.Spinner.take_root except [Pace.count_call]
-  claim never uses Heap except [Swap.advance, Pace.count_call, Heap.confirm_layout]
+  claim never uses Heap except [Swap.advance, Pace.count_call, Heap.check_home]
 
-  var swap = Swap(@layout, offsets, sizes)
+  var swap = Swap(@home.layout, offsets, sizes)
 
   // A panic under a step's locks would end the whole program, so the heap is checked beforehand.
   // Asking a shard of the first step's takes no lock that the swap wouldn't.
-  Heap.confirm_layout(swap.locks(@layout).first() else @layout.turns_key(), @layout)
+  Heap.check_home(swap.locks(@home.layout).first() else @home.layout.turns_key(), @home, :client)
 
-  if edit @pace is some(pace) { pace.count_call(@layout) }
+  if edit @pace is some(pace) { pace.count_call(@home) }
   while swap.stage is not :done(_) {
     invariant is_latest_swap(swap)
 
@@ -275,7 +280,7 @@ pub fn Client.swap(edit self, offsets: [Int], sizes: [Int]) -> List<Size> fails 
     invariant swap.is_on_course()
       and @contention.total() == (old @contention).total() + swap.retries
 
-    swap.advance(@layout, edit @contention)
+    swap.advance(@home, edit @contention)
   }
 
   match swap.stage {

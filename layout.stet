@@ -20,11 +20,7 @@ BadLayout is Shown {
 }
 
 // `zone_shift` saves a division where `zone_size` is a power of two.
-//
-// Each Client and Call keeps its heap's layout, and every call compares it with that of the heap in
-// reach. `heap_id` is drawn at random, so that this tells apart two heaps that are divided alike.
 internal type Layout {
-  heap_id: u64,
   pub readonly capacity: Size,
   pub readonly alignment: Size,
   pub readonly zones: Size,
@@ -35,7 +31,7 @@ internal type Layout {
 
 Layout is Equal
 
-pub fn Layout.new(capacity: Int, alignment: Int, zones: Int) -> Layout fails BadLayout uses Random {
+pub fn Layout.new(capacity: Int, alignment: Int, zones: Int) -> Layout fails BadLayout {
   claim succeeds
     == (1 <= capacity <= 1 << 56
       and alignment >= 1
@@ -50,14 +46,7 @@ pub fn Layout.new(capacity: Int, alignment: Int, zones: Int) -> Layout fails Bad
   if not 1 <= alignment <= capacity or capacity % alignment != 0 { fail :alignment(alignment) }
   if not 1 <= zones <= max_zones { fail :zones(zones) }
   zone_size = capacity.ceil_div(zones)
-  Layout {
-    heap_id: Random.bytes(8).le64(0) else panic("there are eight bytes"),
-    capacity,
-    alignment,
-    zones,
-    zone_size,
-    zone_shift: u64(zone_size).trailing_zeros(),
-  }
+  Layout { capacity, alignment, zones, zone_size, zone_shift: u64(zone_size).trailing_zeros() }
 }
 
 pub spec fn Layout.is_aligned(self, bytes: Int) -> Bool { bytes % @alignment == 0 }

@@ -8,6 +8,10 @@ test "a layout that makes no sense is refused" {
   expect Layout(64, 1, 65) fails :zones(65)
 }
 
+test "layouts that are asked for alike are equal" {
+  expect Layout(64, 8, 4) == Layout(64, 8, 4) and Layout(64, 8, 4) != Layout(64, 8, 2)
+}
+
 test "a size is rounded up to the alignment, which needn't be a power of two" {
   layout = Layout(120, 12, 4)
   expect [1, 12, 13, 120].map(size => layout.block_size(size)) == [12, 12, 24, 120]

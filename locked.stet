@@ -3,6 +3,7 @@
 // nothing and may answer anything. No program runs this.
 
 import ./holes { Contention, Heap }
+import ./identity { Caller, Identity }
 import ./layout { Layout }
 import ./plans { Merge, Span, Split }
 import ./steps { Stage }
@@ -10,7 +11,7 @@ import ./turns { Ticket }
 import ./zone { Zone }
 
 locked type AnyShard {
-  shape: Layout,
+  home: Identity,
   hole: Span?,
   plan: Merge?,
   extended: Merge,
@@ -19,26 +20,27 @@ locked type AnyShard {
 }
 
 AnyShard is Heap {
-  fn layout(self, _key: Int) -> Layout { @shape }
-  fn best_fit(self, _key: Int, _layout: Layout, _size: Size) -> Span? { @hole }
+  fn identity(self, _key: Int) -> Identity { @home }
+  fn layout(self, _key: Int) -> Layout { @home.layout }
+  fn check_home(self, _key: Int, _home: Identity, _caller: Caller) {}
+  fn best_fit(self, _key: Int, _home: Identity, _size: Size) -> Span? { @hole }
   fn next_after(self, _key: Int, _hole: Span) -> Span? { @hole }
   fn add_hole(edit self, _key: Int, _hole: Span) {}
   fn remove_hole(edit self, _key: Int, _hole: Span) -> Bool { @agrees }
   fn list_holes(self, _key: Int) -> List<Span> { [] }
   fn hole_at(self, _key: Int, _start: Size) -> Span? { @hole }
-  fn plan_merge(self, _key: Int, _layout: Layout, _start: Size) -> Merge? { @plan }
+  fn plan_merge(self, _key: Int, _home: Identity, _start: Size) -> Merge? { @plan }
   fn extend(self, _key: Int, _merge: Merge) -> Merge { @extended }
   fn check_and_merge(edit self, _key: Int, _merge: Merge) -> Bool { @agrees }
   fn merge(edit self, _key: Int, _merge: Merge) {}
   fn split(edit self, _key: Int, _split: Split) {}
   fn copy_zone(self, _key: Int) -> Zone { @zone }
-  fn confirm_layout(self, _key: Int, _layout: Layout) {}
   fn report(edit self, _key: Int, last: Ticket) -> Ticket { last }
   fn ask_again(edit self, _key: Int, last: Ticket) -> Ticket { last }
   fn nap(edit self, _key: Int, naps_heard_of: Int) -> Int { naps_heard_of }
 }
 
-fn step(take shards: List<AnyShard>, layout: Layout, stage: Stage) -> Stage {
+fn step(take shards: List<AnyShard>, home: Identity, stage: Stage) -> Stage {
   require shards.size > 0 and stage is not :done(_) | :shrink(_)
 
   // Of these, only the last search makes calls inside an `atomic` block. It loops over the list
@@ -53,14 +55,14 @@ fn step(take shards: List<AnyShard>, layout: Layout, stage: Stage) -> Stage {
   ]
 
   var contention = Contention {}
-  with Heap = edit shards { steps.advance(layout, stage, edit contention) }
+  with Heap = edit shards { steps.advance(home, stage, edit contention) }
 }
 
 // This is the stage that `step` leaves out. The proof doesn't go through for all of them at once.
-fn shrink_step(take shards: List<AnyShard>, layout: Layout, stage: Stage) -> Stage {
+fn shrink_step(take shards: List<AnyShard>, home: Identity, stage: Stage) -> Stage {
   require shards.size > 0 and stage is :shrink(_)
   claim never panics except [steps.hole_is_missing]
 
   var contention = Contention {}
-  with Heap = edit shards { steps.advance(layout, stage, edit contention) }
+  with Heap = edit shards { steps.advance(home, stage, edit contention) }
 }

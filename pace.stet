@@ -1,7 +1,7 @@
 // A Client's side of taking turns, which turns.stet explains. An ordinary Client has no part in it.
 
 import ./holes { Heap }
-import ./layout { Layout }
+import ./identity { Identity }
 import ./turns { Ticket, Wait }
 
 const batch_size = 32
@@ -59,7 +59,7 @@ pub fn Pace.new() -> Pace { Pace {} }
 
 // Counts a call, and may wait. That comes before the call's first step, so that a thread that's
 // stopped while it waits has lost no block.
-pub inline fn Pace.count_call(edit self, layout: Layout) {
+pub inline fn Pace.count_call(edit self, home: Identity) {
   claim never uses Spinner.take_root except [Pace.end_batch]
 
   // Only every 32nd call can wait.
@@ -67,7 +67,7 @@ pub inline fn Pace.count_call(edit self, layout: Layout) {
   claim Pace.end_batch.calls.size == if old @calls_left == 1 { 1 } else { 0 }
 
   @calls_left -= 1
-  if @calls_left == 0 { @end_batch(layout) }
+  if @calls_left == 0 { @end_batch(home) }
 }
 
 pub inline fn Pace.count_refusal(edit self) {
@@ -93,7 +93,7 @@ spec fn is_told_to(wait: Wait) -> Bool {
   }
 }
 
-fn Pace.end_batch(edit self, layout: Layout) {
+fn Pace.end_batch(edit self, home: Identity) {
   // It reports once, with what it was last told, and waits only as it's then told to.
   claim Heap.report.calls.size == 1
   claim before Heap.report(_, ticket) { ticket == old @ticket }
@@ -106,7 +106,8 @@ fn Pace.end_batch(edit self, layout: Layout) {
   claim Spinner.pause.calls.size + 10 * Heap.nap.calls.size < 510
 
   @calls_left = batch_size
-  Heap.confirm_layout(layout.turns_key(), layout)
+  layout = home.layout
+  Heap.check_home(layout.turns_key(), home, :client)
   @ticket = Heap.report(layout.turns_key(), @ticket)
   var pauses = 0
   while @ticket.wait is some(wait) and pauses < max_pauses {

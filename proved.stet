@@ -8,6 +8,7 @@
 part proved_swaps
 
 import ./holes { Client, Contention, Heap, Outcome }
+import ./identity { Identity }
 import ./layout { Layout }
 import ./pace
 import ./placing { SwapRequest }
@@ -19,10 +20,11 @@ import ./swaps { Swap }
 import ./whole { Whole }
 
 // Starts a call for each request on a new heap, and steps them in any order.
-fn run(layout: Layout, requests: [Request], schedule: [Size]) -> Whole {
+fn run(identity: Identity, requests: [Request], schedule: [Size]) -> Whole {
   claim is_sound(result)
 
-  var heap = rules.new_heap(layout), calls = List<Progress>()
+  spec layout = identity.layout
+  var heap = rules.new_heap(identity), calls = List<Progress>()
   for request in requests {
     calls.push(match request {
       :allocate(_) | :free(_) | :shrink(_, _) => :single(start(heap, request))
@@ -333,9 +335,9 @@ fn search_all(edit heap: Whole, size: Size) -> Stage {
 }
 
 inline fn advance(edit heap: Whole, stage: Stage) -> Stage {
-  layout = heap.shape
+  home = heap.home()
   var contention = Contention {}
-  with Heap = edit heap { steps.advance(layout, stage, edit contention) }
+  with Heap = edit heap { steps.advance(home, stage, edit contention) }
 }
 
 proof fn rounding_skips_no_size(layout: Layout, request: Int, rounded: Int, size: Int) {

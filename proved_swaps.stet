@@ -170,9 +170,9 @@ fn try_finally(edit heap: Whole, offsets: [Int], sizes: [Int], edit swap: Swap) 
 }
 
 inline fn advance_swap(edit heap: Whole, edit swap: Swap) {
-  layout = heap.shape
+  home = heap.home()
   var contention = Contention {}
-  with Heap = edit heap { swap.advance(layout, edit contention) }
+  with Heap = edit heap { swap.advance(home, edit contention) }
 }
 
 fn really_carry_out(
@@ -182,8 +182,8 @@ fn really_carry_out(
   request: SwapRequest,
   placed: [Size],
 ) {
-  layout = heap.shape
-  with Heap = edit heap { swaps.carry_out(layout, request, placed) }
+  home = heap.home()
+  with Heap = edit heap { swaps.carry_out(home, request, placed) }
 }
 
 // The real loops can't have invariants about the heap, which they only reach through its port. So
@@ -236,10 +236,10 @@ fn free_at(edit heap: Whole, start: Size) {
     size_at(heap, address) == if address == start { 0 } else { size_at(was, address) }
   }
 
-  layout = heap.shape
+  home = heap.home()
   spec merge = merge_at(was, start)
   proof rules.neighbors_can_be_absorbed(heap, merge)
-  with Heap = edit heap { swaps.free_at(layout, start) }
+  with Heap = edit heap { swaps.free_at(home, start) }
   prove size_at(was, start) > 0
   prove merge.block.start == start and was.agrees_with(merge)
 

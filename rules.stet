@@ -2,7 +2,7 @@
 // still sound after a split, a merge or a shrink. proved.stet shows that the real steps do nothing
 // else.
 
-import ./layout { Layout }
+import ./identity { Identity }
 import ./plans { Merge, Shrink, Span, Split }
 import ./seams { Tag }
 import ./whole { Whole }
@@ -311,9 +311,9 @@ pub proof fn unchanged_is_sound(was: Whole, now: Whole) {
   claim is_sound(now)
 }
 
-pub fn new_heap(layout: Layout) -> Whole {
-  claim result.shape == layout and is_sound(result)
+pub fn new_heap(identity: Identity) -> Whole {
+  claim result.shape == identity.layout and is_sound(result)
   claim every span: Span { not is_block(result, span) }
 
-  Whole(layout)
+  Whole(identity)
 }

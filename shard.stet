@@ -5,6 +5,7 @@
 pub module
 
 import ./bin { Bin }
+import ./identity { Caller, Identity }
 import ./layout { Layout }
 import ./pace { Room }
 import ./plans { Merge, Span, Split }
@@ -14,12 +15,13 @@ import ./zone { Zone, first_seam }
 
 type Part = zone(Zone) | bin(Bin) | turns(Turns) | room(Room)
 
-pub port type Shard { layout: Layout, part: Part }
+pub port type Shard { identity: Identity, part: Part }
 
-// Whether this can be the shard with this key, whatever blocks the heap has.
-internal spec fn Shard.is_for(self, layout: Layout, key: Size) -> Bool {
+// Whether this can be the shard with this key in that heap, whatever blocks it has.
+internal spec fn Shard.is_for(self, identity: Identity, key: Size) -> Bool {
   opaque
-  @layout == layout and match @part {
+  layout = identity.layout
+  @identity == identity and match @part {
     :zone(zone) => key < layout.zones and zone.is_for(layout, key)
     :bin(bin) => layout.zones <= key <= layout.last_bin() and bin.is_for(layout, key)
     :turns(_) | :room(_) => key > layout.last_bin()
@@ -37,26 +39,30 @@ internal spec fn Shard.lists(self, hole: Span) -> Bool {
 }
 
 spec fn Shard.is_bin_for(self, key: Int, hole: Span) -> Bool {
-  hole.suits(@layout) and key == @layout.bin_of(hole.size()) and @is_for(@layout, key)
+  hole.suits(@identity.layout)
+    and key == @identity.layout.bin_of(hole.size())
+    and @is_for(@identity, key)
 }
 
 // Returns the shards of a heap that's all one hole, in the order of their keys.
-internal fn all_free(layout: Layout) -> List<Shard> {
-  spec whole = Span { start: 0, end: layout.capacity }
-  claim result.size == layout.last_bin() + 3
-  claim every key, shard in result { shard.is_for(layout, key) }
+internal fn all_free(identity: Identity) -> List<Shard> {
+  spec shape = identity.layout
+  spec whole = Span { start: 0, end: shape.capacity }
+  claim result.size == shape.last_bin() + 3
+  claim every key, shard in result { shard.is_for(identity, key) }
   claim every address: Size {
-    result[layout.zone_of(address)].seam_at(address) == first_seam(layout.capacity, address)
+    result[shape.zone_of(address)].seam_at(address) == first_seam(shape.capacity, address)
   }
 
   claim every key, shard in result {
     every hole: Span {
-      shard.lists(hole) == (key == layout.last_bin() and hole == whole)
+      shard.lists(hole) == (key == shape.last_bin() and hole == whole)
     }
   }
 
+  layout = identity.layout
   var shards = List.filled_by(layout.last_bin() + 1, key => Shard {
-    layout,
+    identity,
     part: if key < layout.zones {
       :zone(Zone(layout, key))
     } else {
@@ -65,15 +71,24 @@ internal fn all_free(layout: Layout) -> List<Shard> {
   })
 
   shards[layout.last_bin()].bin().add(Span { start: 0, end: layout.capacity })
-  shards.push(Shard { layout, part: :turns(Turns()) })
-  shards.push(Shard { layout, part: :room(Room()) })
+  shards.push(Shard { identity, part: :turns(Turns()) })
+  shards.push(Shard { identity, part: :room(Room()) })
   shards
 }
 
-internal fn Shard.layout(self, _key: Int) -> Layout { @layout }
+internal fn Shard.identity(self, _key: Int) -> Identity { @identity }
 
-internal simd fn Shard.best_fit(self, _key: Int, layout: Layout, size: Size) -> Span? {
-  @check_layout(layout)
+internal fn Shard.layout(self, _key: Int) -> Layout { @identity.layout }
+
+// This only reads, since a panic in an operation that edits would end the whole program.
+internal fn Shard.check_home(self, _key: Int, home: Identity, caller: Caller) {
+  @identity.check(home, caller)
+}
+
+// An allocation, a free or a shrink begins with this or `plan_merge`. So those two check the heap
+// as well, which saves a Client a lock. A Call has checked it before each step.
+internal simd fn Shard.best_fit(self, _key: Int, home: Identity, size: Size) -> Span? {
+  @identity.check(home, :client)
   @bin().best_fit(size)
 }
 
@@ -82,7 +97,7 @@ internal fn Shard.next_after(self, _key: Int, hole: Span) -> Span? { @bin().next
 internal simd fn Shard.add_hole(edit self, _key: Int, hole: Span) {
   spec was = old self
   spec can_add = was.is_bin_for(_key, hole) and not was.lists(hole)
-  claim if can_add { @is_for(was.layout, _key) }
+  claim if can_add { @is_for(was.identity, _key) }
   claim every other: Span {
     if can_add { @lists(other) == (was.lists(other) or other == hole) }
   }
@@ -93,7 +108,7 @@ internal simd fn Shard.add_hole(edit self, _key: Int, hole: Span) {
 internal simd fn Shard.remove_hole(edit self, _key: Int, hole: Span) -> Bool {
   spec was = old self
   spec can_tell = was.is_bin_for(_key, hole)
-  claim if can_tell { @is_for(was.layout, _key) and result == was.lists(hole) }
+  claim if can_tell { @is_for(was.identity, _key) and result == was.lists(hole) }
   claim every other: Span {
     if can_tell { @lists(other) == (was.lists(other) and other != hole) }
   }
@@ -106,8 +121,8 @@ internal fn Shard.list_holes(self, _key: Int) -> List<Span> { @bin().list() }
 
 internal fn Shard.hole_at(self, _key: Int, start: Size) -> Span? { @zone().hole_at(start) }
 
-internal simd fn Shard.plan_merge(self, _key: Int, layout: Layout, start: Size) -> Merge? {
-  @check_layout(layout)
+internal simd fn Shard.plan_merge(self, _key: Int, home: Identity, start: Size) -> Merge? {
+  @identity.check(home, :client)
   @zone().plan_merge(start)
 }
 
@@ -123,9 +138,6 @@ internal simd fn Shard.split(edit self, _key: Int, split: Split) { @zone().split
 
 internal fn Shard.copy_zone(self, _key: Int) -> Zone { @zone() }
 
-// This only reads, since a panic in an operation that edits would end the whole program.
-internal fn Shard.confirm_layout(self, _key: Int, layout: Layout) { @check_layout(layout) }
-
 internal fn Shard.report(edit self, _key: Int, last: Ticket) -> Ticket { @turns().report(last) }
 
 internal fn Shard.ask_again(edit self, _key: Int, last: Ticket) -> Ticket {
@@ -134,13 +146,6 @@ internal fn Shard.ask_again(edit self, _key: Int, last: Ticket) -> Ticket {
 
 internal fn Shard.nap(edit self, _key: Int, naps_heard_of: Int) -> Int {
   if edit @part is :room(room) { room.nap(naps_heard_of) } else { panic("the key is the room's") }
-}
-
-// A caller from another heap would pick the wrong shards or blocks, so each call tests this first.
-fn Shard.check_layout(self, layout: Layout) {
-  if layout != @layout {
-    panic("a Client is used only with the heap that it was made for")
-  }
 }
 
 fn Shard.zone(self) -> edit Zone {

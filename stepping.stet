@@ -6,6 +6,7 @@
 pub module
 
 import ./holes { Contention, Heap, Outcome }
+import ./identity { Identity }
 import ./layout { Layout }
 import ./pace
 import ./steps { Stage }
@@ -71,7 +72,7 @@ Step is Shown {
 
 // A call that's paused between two steps. It holds no locks, so it's safe to drop.
 pub type Call {
-  layout: Layout,
+  home: Identity,
   progress: Progress,
   pub readonly contention: Contention = Contention {},
 }
@@ -81,7 +82,8 @@ internal type Progress = single(Stage) | swap(Swap)
 // Returns a call that has yet to take a step. One whose outcome is plain on sight, such as an
 // allocation of more than the heap's capacity or a swap of two empty lists, is already finished.
 pub fn Call.new(request: Request) -> Call uses Heap {
-  layout = Heap.layout(0)
+  home = Heap.identity(0)
+  layout = home.layout
   progress: Progress = match request {
     :allocate(size) => :single(steps.start_allocation(layout, size))
     :free(offset) => :single(steps.start_free(layout, offset))
@@ -89,7 +91,7 @@ pub fn Call.new(request: Request) -> Call uses Heap {
     :shrink(offset, size) => :single(steps.start_shrink(layout, offset, size))
   }
 
-  Call { layout, progress }
+  Call { home, progress }
 }
 
 // Returns none until the call has finished.
@@ -104,25 +106,24 @@ pub fn Call.outcome(self) -> Outcome? {
 pub fn Call.step(edit self) -> Step? uses Heap {
   // A step never waits for a turn, and is one of those that a Client takes.
   claim never uses pace.Spinner.take_root
-  claim never uses Heap except [Heap.layout, steps.advance, Swap.advance]
+  claim never uses Heap except [Heap.check_home, steps.advance, Swap.advance]
   claim steps.advance.calls.size + Swap.advance.calls.size <= 1
 
   keys = match @progress {
-    :single(stage) => steps.locks_for(@layout, stage)
-    :swap(swap) => swap.locks(@layout)
+    :single(stage) => steps.locks_for(@home.layout, stage)
+    :swap(swap) => swap.locks(@home.layout)
   }
 
-  // Any shard knows the layout. Asking one of the step's own takes no lock that isn't reported.
-  if Heap.layout(keys.first() else 0) != @layout {
-    panic("a Call is used only with the heap that it was made for")
-  }
+  // Any shard can tell whether this is the right heap. Asking one of the step's own takes no lock
+  // that isn't reported.
+  Heap.check_home(keys.first() else 0, @home, :call)
 
   action = try @progress.next_action()
-  locks = keys.map(key => lock_with(@layout, key))
+  locks = keys.map(key => lock_with(@home.layout, key))
   before = @contention
   match edit @progress {
-    :single(stage) => stage = steps.advance(@layout, stage, edit @contention)
-    :swap(swap) => swap.advance(@layout, edit @contention)
+    :single(stage) => stage = steps.advance(@home, stage, edit @contention)
+    :swap(swap) => swap.advance(@home, edit @contention)
   }
 
   Step { action, locks, was_contended: @contention != before }

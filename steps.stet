@@ -6,6 +6,7 @@
 // So between steps the heap is always whole, and no hole is ever missing from its bin.
 
 import ./holes { Contention, Heap, Refusal }
+import ./identity { Identity }
 import ./layout { Layout }
 import ./plans { Merge, Shrink, Span, Split }
 
@@ -62,16 +63,17 @@ pub fn start_shrink(layout: Layout, offset: Int, size: Int) -> Stage {
 }
 
 // Takes one step, and returns the stage that follows.
-pub fn advance(layout: Layout, stage: Stage, edit contention: Contention) -> Stage {
+pub fn advance(home: Identity, stage: Stage, edit contention: Contention) -> Stage {
   require stage is not :done(_)
 
   // Losing a race never gets a request refused.
   claim if result is :done(:refused(:no_room)) { stage is :search_all(_) }
 
+  layout = home.layout
   match stage {
-    :search(search) => search_bin(layout, search)
+    :search(search) => search_bin(home, search)
     :search_all(size) => {
-      hole = search_all_bins(layout, size) else return :done(:refused(:no_room))
+      hole = search_all_bins(home, size) else return :done(:refused(:no_room))
       contention.holes_missed += 1
       :split(Split(hole, size))
     }
@@ -80,7 +82,7 @@ pub fn advance(layout: Layout, stage: Stage, edit contention: Contention) -> Sta
       contention.holes_lost += 1
       start_search(layout, split.block().size())
     }
-    :read_start(start) => match Heap.plan_merge(layout.zone_of(start), layout, start) {
+    :read_start(start) => match Heap.plan_merge(layout.zone_of(start), home, start) {
       none => :done(:refused(:not_allocated))
       some(merge) => if crosses_zones(layout, merge.block) {
         :read_end(merge)
@@ -90,17 +92,17 @@ pub fn advance(layout: Layout, stage: Stage, edit contention: Contention) -> Sta
     }
     :read_end(merge) => :merge(Heap.extend(layout.zone_of(merge.block.end), merge))
     :merge(merge) => {
-      if commit_merge(layout, merge) { return :done(:freed) }
+      if commit_merge(home, merge) { return :done(:freed) }
       contention.neighbors_changed += 1
       :read_start(merge.block.start)
     }
-    :read_to_shrink(request) => plan_shrink(layout, request)
+    :read_to_shrink(request) => plan_shrink(home, request)
     :read_end_to_shrink(shrink) => {
       merge = Heap.extend(layout.zone_of(shrink.block.end), shrink.merge())
       :shrink(Shrink { ..shrink, hole: merge.hole })
     }
     :shrink(shrink) => {
-      if commit_shrink(layout, shrink) { return :done(:shrunk) }
+      if commit_shrink(home, shrink) { return :done(:shrunk) }
       contention.neighbors_changed += 1
       :read_to_shrink(ShrinkRequest { start: shrink.block.start, size: shrink.kept().size() })
     }
@@ -129,10 +131,10 @@ fn start_search(layout: Layout, size: Size) -> Stage {
   :search(Search { size, bin: layout.bin_of(size) })
 }
 
-fn search_bin(layout: Layout, search: Search) -> Stage {
-  if Heap.best_fit(search.bin, layout, search.size) is some(hole) {
+fn search_bin(home: Identity, search: Search) -> Stage {
+  if Heap.best_fit(search.bin, home, search.size) is some(hole) {
     :split(Split(hole, search.size))
-  } else if search.bin < layout.last_bin() {
+  } else if search.bin < home.layout.last_bin() {
     :search(Search { ..search, bin: search.bin + 1 })
   } else {
     :search_all(search.size)
@@ -143,11 +145,11 @@ fn search_bin(layout: Layout, search: Search) -> Stage {
 // request is refused, all the bins that could serve it are searched while none can change.
 //
 // A `simd` function isn't inlined, which keeps this rare path from crowding the common ones.
-simd fn search_all_bins(layout: Layout, size: Size) -> Span? {
-  keys = bins_that_could_fit(layout, size)
+simd fn search_all_bins(home: Identity, size: Size) -> Span? {
+  keys = bins_that_could_fit(home.layout, size)
   atomic Heap[..keys] {
     for key in keys {
-      if Heap.best_fit(key, layout, size) is some(hole) { return hole }
+      if Heap.best_fit(key, home, size) is some(hole) { return hole }
     }
   }
 
@@ -172,17 +174,17 @@ pub inline fn crosses_zones(layout: Layout, span: Span) -> Bool {
 // Returns the merge that would free the block at `start`, or none if no block that's in use starts
 // there. The caller holds the zones at both ends of whatever block that is. A call that's still
 // looking around holds one lock at a time, so it takes a step for each end instead.
-pub inline fn read_block_at(layout: Layout, start: Size) -> Merge? {
-  found = try Heap.plan_merge(layout.zone_of(start), layout, start)
-  read_far_end(layout, found.block, found)
+pub inline fn read_block_at(home: Identity, start: Size) -> Merge? {
+  found = try Heap.plan_merge(home.layout.zone_of(start), home, start)
+  read_far_end(home.layout, found.block, found)
 }
 
 // Does the same for a step that checks its plan, and so holds only the zones at the ends of the
 // block that it planned for. No other zone is read, even if the block that now starts there ends
 // elsewhere. The hole above such a block may be left out, but the plan has failed by then.
-pub inline fn read_planned_block(layout: Layout, planned: Span) -> Merge? {
-  found = try Heap.plan_merge(layout.zone_of(planned.start), layout, planned.start)
-  read_far_end(layout, planned, found)
+pub inline fn read_planned_block(home: Identity, planned: Span) -> Merge? {
+  found = try Heap.plan_merge(home.layout.zone_of(planned.start), home, planned.start)
+  read_far_end(home.layout, planned, found)
 }
 
 // Completes a merge from the zone where `block` ends, unless that's the one that it came from.
@@ -242,9 +244,9 @@ inline fn split_tags(layout: Layout, split: Split) {
 
 // Returns false, and changes nothing, if the tags at the block's ends now call for another plan.
 // For the same gain in speed as `commit_split`, this has a copy of `make_merge` for one zone.
-inline fn commit_merge(layout: Layout, merge: Merge) -> Bool {
-  if crosses_zones(layout, merge.hole) { return merge_across_zones(layout, merge) }
-  (zone, smaller_bin, larger_bin, bin) = merge.locks_in_zone(layout)
+inline fn commit_merge(home: Identity, merge: Merge) -> Bool {
+  if crosses_zones(home.layout, merge.hole) { return merge_across_zones(home, merge) }
+  (zone, smaller_bin, larger_bin, bin) = merge.locks_in_zone(home.layout)
   (smaller, larger) = merge.neighbors()
   if larger.is_empty() {
     atomic Heap[zone, bin] {
@@ -269,7 +271,8 @@ inline fn commit_merge(layout: Layout, merge: Merge) -> Bool {
   true
 }
 
-fn merge_across_zones(layout: Layout, merge: Merge) -> Bool {
+fn merge_across_zones(home: Identity, merge: Merge) -> Bool {
+  layout = home.layout
   locks = merge.locks(layout)
   (below, block, above) = (merge.below(), merge.block, merge.above())
 
@@ -281,7 +284,7 @@ fn merge_across_zones(layout: Layout, merge: Merge) -> Bool {
     hole => hole.is_empty() or locks.keys().has(layout.bin_of(hole.size()))
   )
   atomic Heap[..locks.keys()] {
-    if read_planned_block(layout, block) != merge { return false }
+    if read_planned_block(home, block) != merge { return false }
     make_merge(layout, merge)
   }
 
@@ -311,17 +314,18 @@ fn hole_is_missing() -> never { panic("a block that's tagged as free is in its b
 // A shrink reads the tags that a free would, but has no use for the hole below its block.
 //
 // This is `simd` so that it isn't inlined, which would cost the other calls up to 1%.
-simd fn plan_shrink(layout: Layout, request: ShrinkRequest) -> Stage {
-  Merge { block, hole } = Heap.plan_merge(layout.zone_of(request.start), layout, request.start)
+simd fn plan_shrink(home: Identity, request: ShrinkRequest) -> Stage {
+  Merge { block, hole } = Heap.plan_merge(home.layout.zone_of(request.start), home, request.start)
     else return :done(:refused(:not_allocated))
   if request.size > block.size() { return :done(:refused(:too_large)) }
   if request.size == block.size() { return :done(:shrunk) }
   shrink = Shrink { block, hole: Span { start: block.start + request.size, end: hole.end } }
-  if crosses_zones(layout, block) { :read_end_to_shrink(shrink) } else { :shrink(shrink) }
+  if crosses_zones(home.layout, block) { :read_end_to_shrink(shrink) } else { :shrink(shrink) }
 }
 
 // Returns false, and changes nothing, if the block or the hole above it isn't as planned.
-fn commit_shrink(layout: Layout, shrink: Shrink) -> Bool {
+fn commit_shrink(home: Identity, shrink: Shrink) -> Bool {
+  layout = home.layout
   locks = shrink.locks(layout)
   (block, split, merge) = (shrink.block, shrink.split(), shrink.merge())
 
@@ -333,7 +337,7 @@ fn commit_shrink(layout: Layout, shrink: Shrink) -> Bool {
     hole => hole.is_empty() or locks.keys().has(layout.bin_of(hole.size()))
   )
   atomic Heap[..locks.keys()] {
-    current = read_planned_block(layout, block) else return false
+    current = read_planned_block(home, block) else return false
     if current.block != block or current.above() != merge.above() { return false }
 
     // The bytes that are kept are tagged as in use throughout.

@@ -6,6 +6,7 @@
 // no room, and settles a swap that keeps losing.
 
 import ./holes { Contention, Heap, Outcome }
+import ./identity { Identity }
 import ./layout { Layout }
 import ./placing { SwapRequest, Plan, Survey }
 import ./plans { Merge, Span, Split }
@@ -56,7 +57,7 @@ pub fn Swap.new(layout: Layout, offsets: [Int], sizes: [Int]) -> Swap {
 }
 
 // Takes one step.
-pub fn Swap.advance(edit self, layout: Layout, edit contention: Contention) {
+pub fn Swap.advance(edit self, home: Identity, edit contention: Contention) {
   require @stage is not :done(_)
   claim @request == old @request
   claim if (old self).has_offset_for_each_size() { @has_offset_for_each_size() }
@@ -70,10 +71,11 @@ pub fn Swap.advance(edit self, layout: Layout, edit contention: Contention) {
   // Only a step that holds the whole heap refuses a swap for no room.
   claim if @stage is :done(:refused(:no_room)) { old @stage is :last_look | :final_try }
 
+  layout = home.layout
   @stage = match @stage {
     :read_start => {
       start = @next_offset()
-      match Heap.plan_merge(layout.zone_of(start), layout, start) {
+      match Heap.plan_merge(layout.zone_of(start), home, start) {
         none => :done(:refused(:not_allocated))
         some(merge) if steps.crosses_zones(layout, merge.block) => :read_end(merge)
         some(merge) => @note_block(layout, merge)
@@ -81,10 +83,10 @@ pub fn Swap.advance(edit self, layout: Layout, edit contention: Contention) {
     }
     :read_end(merge) => @note_block(layout, Heap.extend(layout.zone_of(merge.block.end), merge))
     :search(bin) => {
-      atomic Heap[bin] { search(layout, @request, bin, edit @survey) }
+      atomic Heap[bin] { search(home, @request, bin, edit @survey) }
       next_stage(layout, @request, @survey, first_bin: bin + 1)
     }
-    :commit(plan) => match commit(layout, @request, plan) {
+    :commit(plan) => match commit(home, @request, plan) {
       :made => :done(:swapped(plan.offsets))
       :neighbor_changed => {
         contention.neighbors_changed += 1
@@ -95,14 +97,14 @@ pub fn Swap.advance(edit self, layout: Layout, edit contention: Contention) {
         @retry(layout, none)
       }
     }
-    :last_look => match last_look(layout, @request) {
+    :last_look => match last_look(home, @request) {
       :refused(refusal) => :done(:refused(refusal))
       :room(plan) => {
         contention.holes_missed += 1
         @retry(layout, plan)
       }
     }
-    :final_try => :done(final_try(layout, @request))
+    :final_try => :done(final_try(home, @request))
     :done(_) => panic("a call that's done has no next step")
   }
 }
@@ -146,13 +148,13 @@ fn next_stage(layout: Layout, request: SwapRequest, survey: Survey, first_bin: S
 
 // Finds holes for as many of the sizes as this bin can serve. The caller holds its lock. The sizes
 // only grow, so no hole is looked at twice.
-fn search(layout: Layout, request: SwapRequest, bin: Size, edit survey: Survey) {
+fn search(home: Identity, request: SwapRequest, bin: Size, edit survey: Survey) {
   var last: Span? = none
-  while survey.next_size(layout, request) is some(size) and layout.bin_of(size) <= bin {
+  while survey.next_size(home.layout, request) is some(size) and home.layout.bin_of(size) <= bin {
     last = if last is some(hole) and hole.size() >= size {
       Heap.next_after(bin, hole)
     } else {
-      Heap.best_fit(bin, layout, size)
+      Heap.best_fit(bin, home, size)
     }
 
     survey.note_hole(last else return)
@@ -161,17 +163,17 @@ fn search(layout: Layout, request: SwapRequest, bin: Size, edit survey: Survey) 
 
 type Attempt = made | neighbor_changed | hole_lost
 
-fn commit(layout: Layout, request: SwapRequest, plan: Plan) -> Attempt {
+fn commit(home: Identity, request: SwapRequest, plan: Plan) -> Attempt {
   atomic Heap[..plan.locks] {
     for merge in plan.merges {
-      if steps.read_planned_block(layout, merge.block) != merge { return :neighbor_changed }
+      if steps.read_planned_block(home, merge.block) != merge { return :neighbor_changed }
     }
 
     for hole in plan.holes {
-      if Heap.hole_at(layout.zone_of(hole.start), hole.start) != hole { return :hole_lost }
+      if Heap.hole_at(home.layout.zone_of(hole.start), hole.start) != hole { return :hole_lost }
     }
 
-    carry_out(layout, request, plan.offsets)
+    carry_out(home, request, plan.offsets)
   }
 
   :made
@@ -179,17 +181,17 @@ fn commit(layout: Layout, request: SwapRequest, plan: Plan) -> Attempt {
 
 type Verdict = room(Plan) | refused(holes.Refusal)
 
-fn last_look(layout: Layout, request: SwapRequest) -> Verdict {
-  survey = atomic Heap[..every_zone_and_bin(layout)] { survey_all(layout, request) }
-  judge(layout, request, survey)
+fn last_look(home: Identity, request: SwapRequest) -> Verdict {
+  survey = atomic Heap[..every_zone_and_bin(home.layout)] { survey_all(home, request) }
+  judge(home.layout, request, survey)
 }
 
-fn final_try(layout: Layout, request: SwapRequest) -> Outcome {
-  atomic Heap[..every_zone_and_bin(layout)] {
-    match judge(layout, request, survey_all(layout, request)) {
+fn final_try(home: Identity, request: SwapRequest) -> Outcome {
+  atomic Heap[..every_zone_and_bin(home.layout)] {
+    match judge(home.layout, request, survey_all(home, request)) {
       :refused(refusal) => :refused(refusal)
       :room(plan) => {
-        carry_out(layout, request, plan.offsets)
+        carry_out(home, request, plan.offsets)
         :swapped(plan.offsets)
       }
     }
@@ -201,10 +203,10 @@ fn every_zone_and_bin(layout: Layout) -> List<Size> {
 }
 
 // Returns none if an offset starts no block that's in use. The caller holds every zone and bin.
-fn survey_all(layout: Layout, request: SwapRequest) -> Survey? {
+fn survey_all(home: Identity, request: SwapRequest) -> Survey? {
   var survey = Survey()
-  for offset in request.offsets { survey.note_block(try steps.read_block_at(layout, offset)) }
-  for bin in layout.zones..=layout.last_bin() { search(layout, request, bin, edit survey) }
+  for offset in request.offsets { survey.note_block(try steps.read_block_at(home, offset)) }
+  for bin in home.layout.zones..=home.layout.last_bin() { search(home, request, bin, edit survey) }
   survey
 }
 
@@ -215,13 +217,13 @@ fn judge(layout: Layout, request: SwapRequest, survey: Survey?) -> Verdict {
 
 // Makes the frees and then the allocations, one at a time. The caller holds all of their locks, and
 // knows that the plan which gave these offsets holds.
-pub fn carry_out(layout: Layout, request: SwapRequest, offsets: [Size]) {
-  for offset in request.offsets { free_at(layout, offset) }
-  for at in request.largest_first { allocate_at(layout, offsets[at], request.sizes[at]) }
+pub fn carry_out(home: Identity, request: SwapRequest, offsets: [Size]) {
+  for offset in request.offsets { free_at(home, offset) }
+  for at in request.largest_first { allocate_at(home.layout, offsets[at], request.sizes[at]) }
 }
 
-pub fn free_at(layout: Layout, start: Size) {
-  steps.make_merge(layout, steps.read_block_at(layout, start) else panic("the block is in use"))
+pub fn free_at(home: Identity, start: Size) {
+  steps.make_merge(home.layout, steps.read_block_at(home, start) else panic("the block is in use"))
 }
 
 pub fn allocate_at(layout: Layout, start: Size, size: Int) {

@@ -2,6 +2,7 @@
 // proved.stet uses this, and no program runs it.
 
 import ./holes { Heap }
+import ./identity { Caller, Identity }
 import ./layout { Layout }
 import ./plans { Merge, Span, Split }
 import ./seams { Seam }
@@ -11,13 +12,17 @@ import ./zone {
   Zone, after_merge, after_split, agrees_above, agrees_below, first_seam, starts_hole,
 }
 
-internal type Whole { pub readonly shape: Layout, shards: List<Shard> }
+// `shape` and `number` are the two parts of the heap's identity. The rules only need the first.
+internal type Whole { pub readonly shape: Layout, number: u64, shards: List<Shard> }
+
+// What a Client that was made for this heap has.
+pub fn Whole.home(self) -> Identity { Identity { number: @number, layout: @shape } }
 
 // Whether each shard is in working order, and is the one that its key stands for.
 pub spec fn Whole.is_built(self) -> Bool {
   opaque
   @shards.size == @shape.last_bin() + 3
-    and every key, shard in @shards { shard.is_for(@shape, key) }
+    and every key, shard in @shards { shard.is_for(@home(), key) }
 }
 
 pub spec fn Whole.seam_at(self, address: Size) -> Seam? {
@@ -38,7 +43,8 @@ pub spec fn Whole.has_lists_of(self, other: Whole) -> Bool {
   every hole: Span { @lists(hole) == other.lists(hole) }
 }
 
-pub fn Whole.new(layout: Layout) -> Whole {
+pub fn Whole.new(identity: Identity) -> Whole {
+  spec layout = identity.layout
   claim result.shape == layout and result.is_built()
   claim every address: Size {
     result.seam_at(address) == first_seam(layout.capacity, address)
@@ -48,14 +54,20 @@ pub fn Whole.new(layout: Layout) -> Whole {
     result.lists(hole) == (hole.start == 0 and hole.end == layout.capacity)
   }
 
-  Whole { shape: layout, shards: shard.all_free(layout) }
+  Whole { shape: identity.layout, number: identity.number, shards: shard.all_free(identity) }
 }
 
 // Each operation goes to the shard that it would in a real heap.
 pub Whole is Heap {
+  fn identity(self, key: Int) -> Identity { @shards[@place_of(key)].identity(key) }
+
   fn layout(self, key: Int) -> Layout { @shards[@place_of(key)].layout(key) }
 
-  fn best_fit(self, key: Int, layout: Layout, size: Size) -> Span? {
+  fn check_home(self, key: Int, home: Identity, caller: Caller) {
+    @shards[@place_of(key)].check_home(key, home, caller)
+  }
+
+  fn best_fit(self, key: Int, home: Identity, size: Size) -> Span? {
     spec can_tell =
       @is_built() and @shape.zones <= key <= @shape.last_bin() and @shape.is_aligned(size)
     claim if can_tell and result is some(hole) { @lists(hole) and hole.size() >= size }
@@ -65,7 +77,7 @@ pub Whole is Heap {
       }
     }
 
-    @shards[@place_of(key)].best_fit(key, layout, size)
+    @shards[@place_of(key)].best_fit(key, home, size)
   }
 
   fn next_after(self, key: Int, hole: Span) -> Span? {
@@ -105,7 +117,7 @@ pub Whole is Heap {
     @shards[@place_of(key)].hole_at(key, start)
   }
 
-  fn plan_merge(self, key: Int, layout: Layout, start: Size) -> Merge? {
+  fn plan_merge(self, key: Int, home: Identity, start: Size) -> Merge? {
     claim if @is_built() and key == @shape.zone_of(start) {
       match result {
         none => not (@seam_at(start) is some(seam) and seam.above.used_size() > 0)
@@ -117,7 +129,7 @@ pub Whole is Heap {
       }
     }
 
-    @shards[@place_of(key)].plan_merge(key, layout, start)
+    @shards[@place_of(key)].plan_merge(key, home, start)
   }
 
   fn extend(self, key: Int, merge: Merge) -> Merge {
@@ -197,10 +209,6 @@ pub Whole is Heap {
   fn list_holes(self, key: Int) -> List<Span> { @shards[@place_of(key)].list_holes(key) }
 
   fn copy_zone(self, key: Int) -> Zone { @shards[@place_of(key)].copy_zone(key) }
-
-  fn confirm_layout(self, key: Int, layout: Layout) {
-    @shards[@place_of(key)].confirm_layout(key, layout)
-  }
 
   fn report(edit self, key: Int, last: Ticket) -> Ticket {
     @shards[@place_of(key)].report(key, last)
