@@ -124,19 +124,19 @@ pub fn Client.new(takes_turns: Bool = false) -> Client uses Heap {
 
 // Returns the offset of a new block of at least `size` bytes.
 pub fn Client.allocate(edit self, size: Int) -> Size fails Refusal uses Heap {
-  claim before Client.finish(_, first) {
+  claim before Client.run_single(_, first) {
     first == steps.start_allocation((old self).home.layout, size)
   }
 
   claim if succeeds {
-    last Client.finish returned outcome and outcome == :allocated(result)
+    last Client.run_single returned outcome and outcome == :allocated(result)
   }
 
   claim if fails refusal {
-    last Client.finish returned outcome and outcome == :refused(refusal)
+    last Client.run_single returned outcome and outcome == :refused(refusal)
   }
 
-  match @finish(steps.start_allocation(@home.layout, size)) {
+  match @run_single(steps.start_allocation(@home.layout, size)) {
     :allocated(offset) => offset
     :refused(refusal) => fail refusal
     :freed | :shrunk => panic("an allocation frees nothing")
@@ -149,16 +149,19 @@ pub fn Client.allocate(edit self, size: Int) -> Size fails Refusal uses Heap {
 // Careful: freeing an offset twice is refused only until another block starts there. After that it
 // frees the new block, whichever thread has it.
 pub fn Client.free(edit self, offset: Int) fails Refusal uses Heap {
-  claim before Client.finish(_, first) { first == steps.start_free((old self).home.layout, offset) }
+  claim before Client.run_single(_, first) {
+    first == steps.start_free((old self).home.layout, offset)
+  }
+
   claim if succeeds {
-    last Client.finish returned outcome and outcome is not :refused(_)
+    last Client.run_single returned outcome and outcome is not :refused(_)
   }
 
   claim if fails refusal {
-    last Client.finish returned outcome and outcome == :refused(refusal)
+    last Client.run_single returned outcome and outcome == :refused(refusal)
   }
 
-  if @finish(steps.start_free(@home.layout, offset)) is :refused(refusal) { fail refusal }
+  if @run_single(steps.start_free(@home.layout, offset)) is :refused(refusal) { fail refusal }
 }
 
 // Leaves the block that starts at `offset` with `size` bytes, rounded up, whichever thread
@@ -167,22 +170,35 @@ pub fn Client.free(edit self, offset: Int) fails Refusal uses Heap {
 //
 // Careful: as with a free, a stale offset is refused only until another block starts there.
 pub fn Client.shrink(edit self, offset: Int, size: Int) fails Refusal uses Heap {
-  claim before Client.finish(_, first) {
+  claim before Client.run_single(_, first) {
     first == steps.start_shrink((old self).home.layout, offset, size)
   }
 
   claim if succeeds {
-    last Client.finish returned outcome and outcome is not :refused(_)
+    last Client.run_single returned outcome and outcome is not :refused(_)
   }
 
   claim if fails refusal {
-    last Client.finish returned outcome and outcome == :refused(refusal)
+    last Client.run_single returned outcome and outcome == :refused(refusal)
   }
 
   // For taking turns it's one call.
-  claim Client.finish.calls.size == 1
+  claim Client.run_single.calls.size == 1
 
-  if @finish(steps.start_shrink(@home.layout, offset, size)) is :refused(refusal) { fail refusal }
+  if @run_single(steps.start_shrink(@home.layout, offset, size)) is :refused(refusal) {
+    fail refusal
+  }
+}
+
+// Every call does this before its first step. It's given the key of a shard to ask whether this is
+// the right heap, or none if that step will ask.
+inline fn Client.begin_call(edit self, key_to_ask: Size?) {
+  if key_to_ask is some(key) { Heap.check_home(key, @home, :client) }
+  if edit @pace is some(pace) { pace.count_call(@home) }
+}
+
+inline fn Client.count_refusal(edit self) {
+  if edit @pace is some(pace) { pace.count_refusal() }
 }
 
 spec fn is_latest(first: Stage, stage: Stage) -> Bool {
@@ -193,7 +209,9 @@ spec fn is_latest(first: Stage, stage: Stage) -> Bool {
   }
 }
 
-fn Client.finish(edit self, first: Stage) -> Answer {
+// Runs a call on a single block, which is an allocation, a free or a shrink. A swap has stages of
+// its own, so `Client.swap` runs those itself.
+fn Client.run_single(edit self, first: Stage) -> Answer {
   // Each step goes on from the last, and the last one's outcome is the call's.
   claim before steps.advance(home, stage, _) { home == old @home and is_latest(first, stage) }
   claim is_latest(first, :done(result))
@@ -214,13 +232,12 @@ fn Client.finish(edit self, first: Stage) -> Answer {
 
   // A call's first step checks that this is the right heap, but one that's refused on sight has
   // none. Asking the shard for turns holds up no split or merge.
-  if first is :done(_) { Heap.check_home(@home.layout.turns_key(), @home, :client) }
+  @begin_call(if first is :done(_) { @home.layout.turns_key() } else { none })
 
-  if edit @pace is some(pace) { pace.count_call(@home) }
   var stage = first
   loop {
     if stage is :done(outcome) {
-      if outcome is :refused(_) and edit @pace is some(pace) { pace.count_refusal() }
+      if outcome is :refused(_) { @count_refusal() }
       return outcome
     }
 
@@ -270,9 +287,8 @@ pub fn Client.swap(edit self, offsets: [Int], sizes: [Int]) -> List<Size> fails 
 
   // A panic under a step's locks would end the whole program, so the heap is checked beforehand.
   // Asking a shard of the first step's takes no lock that the swap wouldn't.
-  Heap.check_home(swap.locks(@home.layout).first() else @home.layout.turns_key(), @home, :client)
+  @begin_call(swap.locks(@home.layout).first() else @home.layout.turns_key())
 
-  if edit @pace is some(pace) { pace.count_call(@home) }
   while swap.stage is not :done(_) {
     invariant is_latest_swap(swap)
 
@@ -286,7 +302,7 @@ pub fn Client.swap(edit self, offsets: [Int], sizes: [Int]) -> List<Size> fails 
   match swap.stage {
     :done(:swapped(new_offsets)) => new_offsets
     :done(:refused(refusal)) => {
-      if edit @pace is some(pace) { pace.count_refusal() }
+      @count_refusal()
       fail refusal
     }
     else => panic("a swap is either made or refused")
