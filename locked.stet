@@ -41,27 +41,21 @@ AnyShard is Heap {
 }
 
 fn step(take shards: List<AnyShard>, home: Identity, stage: Stage) -> Stage {
-  require shards.size > 0 and stage is not :done(_) | :shrink(_)
+  require shards.size > 0 and stage is not :done(_)
 
-  // Of these, only the last search makes calls inside an `atomic` block. It loops over the list
-  // that it has locked, and the prover can't follow a loop there, so its keys are checked as it
-  // runs.
+  // `hole_is_missing` is the only one of these that a split, a merge or a shrink can reach. It and
+  // the others may panic here because the shards' answers can be nonsense.
+  //
+  // Only the last search makes calls inside an `atomic` block. It loops over the list that it has
+  // locked, and the prover can't follow a loop there, so its keys are checked as it runs.
   claim never panics except [
-    steps.advance,
-    steps.search_bin,
-    steps.bins_that_could_fit,
     steps.hole_is_missing,
+    steps.search_bin,
+    steps.search_all,
     steps.search_all_bins,
+    steps.bins_that_could_fit,
+    steps.extend_shrink,
   ]
-
-  var contention = Contention {}
-  with Heap = edit shards { steps.advance(home, stage, edit contention) }
-}
-
-// This is the stage that `step` leaves out. The proof doesn't go through for all of them at once.
-fn shrink_step(take shards: List<AnyShard>, home: Identity, stage: Stage) -> Stage {
-  require shards.size > 0 and stage is :shrink(_)
-  claim never panics except [steps.hole_is_missing]
 
   var contention = Contention {}
   with Heap = edit shards { steps.advance(home, stage, edit contention) }

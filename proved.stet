@@ -1,11 +1,11 @@
 // Proves rules 1 to 4, 11 and 12 of NOTES.md about the code that threads really run,
-// `steps.advance`. proved_swaps.stet adds the steps of a swap.
+// `steps.advance`. proved_swaps.stet adds the steps of a swap, and proved_turns.stet proves rule 8.
 //
 // Each step is proved for any sound heap, however stale its plan is. So the rules hold in every
 // interleaving of any number of calls, as long as no other thread can see a step half done. That's
 // the job of the locks, which these proofs leave out.
 
-part proved_swaps
+part proved_swaps, proved_turns
 
 import ./holes { Client, Contention, Heap, Outcome }
 import ./identity { Identity }
@@ -13,7 +13,9 @@ import ./layout { Layout }
 import ./pace
 import ./placing { SwapRequest }
 import ./plans { Merge, Shrink, Span, Split }
-import ./rules { are_apart, is_block, is_hole, is_merged, is_sound, is_split, is_unchanged }
+import ./rules {
+  are_apart, is_block, is_hole, is_merged, is_sound, is_split, is_unchanged, size_at,
+}
 import ./stepping { Progress, Request }
 import ./steps { Answer, Stage }
 import ./swaps { Swap }
@@ -343,22 +345,4 @@ inline fn advance(edit heap: Whole, stage: Stage) -> Stage {
 proof fn rounding_skips_no_size(layout: Layout, request: Int, rounded: Int, size: Int) {
   require is_block_for(layout, request, rounded)
   claim if 0 <= size < rounded and layout.is_aligned(size) { size < request }
-}
-
-// Makes any calls with an ordinary Client, to prove rule 8 of NOTES.md. The heap may answer
-// anything, so this holds whatever other Clients do.
-fn call_without_turns(requests: [Request]) uses Heap {
-  // It's never held back, and nobody hears of it who could wait for it.
-  claim pace.Spinner.take_root never called and Heap.nap never called
-  claim Heap.report never called and Heap.ask_again never called
-
-  var client = Client()
-  for request in requests {
-    match request {
-      :allocate(size) => _ = client.allocate(size) catch _ { continue }
-      :free(offset) => client.free(offset) catch _ {}
-      :swap(offsets, sizes) => _ = client.swap(offsets, sizes) catch _ { continue }
-      :shrink(offset, size) => client.shrink(offset, size) catch _ {}
-    }
-  }
 }

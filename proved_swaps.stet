@@ -3,16 +3,6 @@
 
 part of proved
 
-// The size of the block in use that starts at this address, or 0 if there's none.
-spec fn size_at(heap: Whole, address: Int) -> Int {
-  opaque
-  if 0 <= address <= 1 << 56 and heap.seam_at(address) is some(seam) {
-    seam.above.used_size()
-  } else {
-    0
-  }
-}
-
 // What a swap's outcome has to say about the heap before its last step, and after it.
 spec fn is_right_swap(
   offsets: [Int],
@@ -79,94 +69,59 @@ fn start_swap(heap: Whole, offsets: [Int], sizes: [Int]) -> Swap {
 }
 
 // Every step leaves the heap sound. A swap's last step gives the right outcome for the heap as it
-// is then, and its others change nothing at all.
+// is then, and its others change nothing at all. `swap` is as the step leaves it.
+spec fn is_right_step(offsets: [Int], sizes: [Int], swap: Swap, was: Whole, now: Whole) -> Bool {
+  now.shape == was.shape
+    and is_sound(now)
+    and if swap.stage is :done(outcome) {
+      is_right_swap(offsets, sizes, outcome, was, now)
+    } else {
+      identical(now, was) and is_swap_of(was.shape, offsets, sizes, swap)
+    }
+}
+
+// The prover can't take every stage at once, so this is proved in two halves.
 fn step_swap(edit heap: Whole, offsets: [Int], sizes: [Int], edit swap: Swap) {
-  spec was = old heap
-  spec swap_was = old swap
-  proved require is_sound(was) and is_swap_of(was.shape, offsets, sizes, swap_was)
-  proved require swap_was.stage is not :done(_)
-  claim heap.shape == was.shape and is_sound(heap)
-  claim if swap.stage is :done(outcome) { is_right_swap(offsets, sizes, outcome, was, heap) }
-  claim if swap.stage is not :done(_) {
-    identical(heap, was) and is_swap_of(was.shape, offsets, sizes, swap)
-  }
+  proved require is_sound(heap) and is_swap_of(heap.shape, offsets, sizes, swap)
+  proved require swap.stage is not :done(_)
+  claim is_right_step(offsets, sizes, swap, old heap, heap)
 
   match swap.stage {
-    :commit(_) => try_commit(edit heap, offsets, sizes, edit swap)
-    :final_try => try_finally(edit heap, offsets, sizes, edit swap)
-    :last_look => look_at_all(edit heap, offsets, sizes, edit swap)
+    :commit(_) | :final_try => try_to_make(edit heap, offsets, sizes, edit swap)
     else => look_around(edit heap, offsets, sizes, edit swap)
   }
 }
 
-// These four prove `step_swap` a stage at a time. The two that can make the swap leave the heap
-// just as `carry_out` would.
+// These stages only read, so all that can go wrong is the reason for a refusal.
 fn look_around(edit heap: Whole, offsets: [Int], sizes: [Int], edit swap: Swap) {
-  spec was = old heap
-  spec swap_was = old swap
-  proved require is_sound(was) and is_swap_of(was.shape, offsets, sizes, swap_was)
-  proved require swap_was.stage is :read_start | :read_end(_) | :search(_)
-  claim heap.shape == was.shape and is_sound(heap)
-  claim if swap.stage is :done(outcome) { is_right_swap(offsets, sizes, outcome, was, heap) }
-  claim if swap.stage is not :done(_) {
-    identical(heap, was) and is_swap_of(was.shape, offsets, sizes, swap)
+  proved require is_sound(heap) and is_swap_of(heap.shape, offsets, sizes, swap)
+  proved require swap.stage is :read_start | :read_end(_) | :search(_) | :last_look
+  claim is_right_step(offsets, sizes, swap, old heap, heap)
+
+  spec stage = swap.stage
+  advance_swap(edit heap, edit swap)
+  prove if swap.stage is :done(outcome) { outcome is :refused(:not_allocated | :no_room) }
+  prove if swap.stage is :done(:refused(:not_allocated)) { not are_in_use(offsets, heap) } by {
+    cases stage
   }
 
-  advance_swap(edit heap, edit swap)
+  prove if swap.stage is :done(:refused(:no_room)) { are_in_use(offsets, heap) } by { cases stage }
 }
 
-fn look_at_all(edit heap: Whole, offsets: [Int], sizes: [Int], edit swap: Swap) {
-  spec was = old heap
-  spec swap_was = old swap
-  proved require is_sound(was) and is_swap_of(was.shape, offsets, sizes, swap_was)
-  proved require swap_was.stage is :last_look
-  claim heap.shape == was.shape and is_sound(heap)
-  claim if swap.stage is :done(outcome) { is_right_swap(offsets, sizes, outcome, was, heap) }
-  claim if swap.stage is not :done(_) {
-    identical(heap, was) and is_swap_of(was.shape, offsets, sizes, swap)
-  }
+// These leave the heap just as `carry_out` would if they make the swap, and otherwise as it was.
+fn try_to_make(edit heap: Whole, offsets: [Int], sizes: [Int], edit swap: Swap) {
+  proved require is_sound(heap) and is_swap_of(heap.shape, offsets, sizes, swap)
+  proved require swap.stage is :commit(_) | :final_try
+  claim is_right_step(offsets, sizes, swap, old heap, heap)
 
-  advance_swap(edit heap, edit swap)
-}
-
-fn try_commit(edit heap: Whole, offsets: [Int], sizes: [Int], edit swap: Swap) {
-  spec was = old heap
-  spec swap_was = old swap
-  proved require is_sound(was) and is_swap_of(was.shape, offsets, sizes, swap_was)
-  proved require swap_was.stage is :commit(_)
-  claim heap.shape == was.shape and is_sound(heap)
-  claim if swap.stage is :done(outcome) { is_right_swap(offsets, sizes, outcome, was, heap) }
-  claim if swap.stage is not :done(_) {
-    identical(heap, was) and is_swap_of(was.shape, offsets, sizes, swap)
-  }
-
+  spec stage = swap.stage
   var expected = copy heap
   advance_swap(edit heap, edit swap)
   if swap.stage is :done(:swapped(placed)) {
     carry_out(edit expected, offsets, sizes, swap.request, placed)
-    prove identical(heap, expected)
-  }
-}
-
-fn try_finally(edit heap: Whole, offsets: [Int], sizes: [Int], edit swap: Swap) {
-  spec was = old heap
-  spec swap_was = old swap
-  proved require is_sound(was) and is_swap_of(was.shape, offsets, sizes, swap_was)
-  proved require swap_was.stage is :final_try
-  claim heap.shape == was.shape and is_sound(heap)
-  claim if swap.stage is :done(outcome) { is_right_swap(offsets, sizes, outcome, was, heap) }
-  claim if swap.stage is not :done(_) {
-    identical(heap, was) and is_swap_of(was.shape, offsets, sizes, swap)
   }
 
-  var expected = copy heap
-  advance_swap(edit heap, edit swap)
-  if swap.stage is :done(:swapped(placed)) {
-    carry_out(edit expected, offsets, sizes, swap.request, placed)
-    prove identical(heap, expected)
-  } else {
-    prove identical(heap, was)
-  }
+  prove identical(heap, expected) by { cases stage }
 }
 
 inline fn advance_swap(edit heap: Whole, edit swap: Swap) {
@@ -186,8 +141,8 @@ fn really_carry_out(
   with Heap = edit heap { swaps.carry_out(home, request, placed) }
 }
 
-// The real loops can't have invariants about the heap, which they only reach through its port. So
-// these have them, and are proved to do the same.
+// The loops of `swaps.carry_out` can't have invariants about the heap, which they only reach
+// through its port. So these copies have them, and are proved to do the same.
 fn carry_out(edit heap: Whole, offsets: [Int], sizes: [Int], request: SwapRequest, placed: [Size]) {
   spec was = old heap
   proved require is_sound(was)

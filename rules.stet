@@ -21,6 +21,16 @@ pub spec fn is_hole(heap: Whole, span: Span) -> Bool {
     and seam.above == Tag.free(span.size())
 }
 
+// The size of the block in use that starts at this address, or 0 if there's none.
+pub spec fn size_at(heap: Whole, address: Int) -> Int {
+  opaque
+  if 0 <= address <= 1 << 56 and heap.seam_at(address) is some(seam) {
+    seam.above.used_size()
+  } else {
+    0
+  }
+}
+
 pub spec fn are_apart(a: Span, b: Span) -> Bool { a.end <= b.start or b.end <= a.start }
 
 pub spec fn is_sound(heap: Whole) -> Bool {

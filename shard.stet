@@ -70,7 +70,12 @@ internal fn all_free(identity: Identity) -> List<Shard> {
     },
   })
 
+  prove every shard in shards {
+    every hole: Span { not shard.lists(hole) }
+  }
+
   shards[layout.last_bin()].bin().add(Span { start: 0, end: layout.capacity })
+  prove every hole: Span { shards[layout.last_bin()].lists(hole) == (hole == whole) }
   shards.push(Shard { identity, part: :turns(Turns()) })
   shards.push(Shard { identity, part: :room(Room()) })
   shards

@@ -72,11 +72,7 @@ pub fn advance(home: Identity, stage: Stage, edit contention: Contention) -> Sta
   layout = home.layout
   match stage {
     :search(search) => search_bin(home, search)
-    :search_all(size) => {
-      hole = search_all_bins(home, size) else return :done(:refused(:no_room))
-      contention.holes_missed += 1
-      :split(Split(hole, size))
-    }
+    :search_all(size) => search_all(home, size, edit contention)
     :split(split) => {
       if commit_split(layout, split) { return :done(:allocated(split.hole.start)) }
       contention.holes_lost += 1
@@ -97,10 +93,7 @@ pub fn advance(home: Identity, stage: Stage, edit contention: Contention) -> Sta
       :read_start(merge.block.start)
     }
     :read_to_shrink(request) => plan_shrink(home, request)
-    :read_end_to_shrink(shrink) => {
-      merge = Heap.extend(layout.zone_of(shrink.block.end), shrink.merge())
-      :shrink(Shrink { ..shrink, hole: merge.hole })
-    }
+    :read_end_to_shrink(shrink) => :shrink(extend_shrink(layout, shrink))
     :shrink(shrink) => {
       if commit_shrink(home, shrink) { return :done(:shrunk) }
       contention.neighbors_changed += 1
@@ -139,6 +132,12 @@ fn search_bin(home: Identity, search: Search) -> Stage {
   } else {
     :search_all(search.size)
   }
+}
+
+inline fn search_all(home: Identity, size: Size, edit contention: Contention) -> Stage {
+  hole = search_all_bins(home, size) else return :done(:refused(:no_room))
+  contention.holes_missed += 1
+  :split(Split(hole, size))
 }
 
 // A search of one bin at a time misses a hole that moves to a bin that it has passed. So before a
@@ -321,6 +320,12 @@ simd fn plan_shrink(home: Identity, request: ShrinkRequest) -> Stage {
   if request.size == block.size() { return :done(:shrunk) }
   shrink = Shrink { block, hole: Span { start: block.start + request.size, end: hole.end } }
   if crosses_zones(home.layout, block) { :read_end_to_shrink(shrink) } else { :shrink(shrink) }
+}
+
+// Adds to a plan the hole that follows its block, which ends in another zone.
+inline fn extend_shrink(layout: Layout, shrink: Shrink) -> Shrink {
+  merge = Heap.extend(layout.zone_of(shrink.block.end), shrink.merge())
+  Shrink { ..shrink, hole: merge.hole }
 }
 
 // Returns false, and changes nothing, if the block or the hole above it isn't as planned.

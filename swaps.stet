@@ -217,6 +217,9 @@ fn judge(layout: Layout, request: SwapRequest, survey: Survey?) -> Verdict {
 
 // Makes the frees and then the allocations, one at a time. The caller holds all of their locks, and
 // knows that the plan which gave these offsets holds.
+//
+// proved_swaps.stet has a copy of these loops in its own `carry_out`, since only there can they
+// have invariants about the heap. Change the two together.
 pub fn carry_out(home: Identity, request: SwapRequest, offsets: [Size]) {
   for offset in request.offsets { free_at(home, offset) }
   for at in request.largest_first { allocate_at(home.layout, offsets[at], request.sizes[at]) }
