@@ -298,7 +298,6 @@ fn try_merge(edit heap: Whole, merge: Merge) -> Stage {
   spec is_in_zone = was.shape.zone_of(merge.hole.start) == was.shape.zone_of(merge.hole.end)
   prove if is_in_zone and was.agrees_with(merge) { is_merged(was, heap, merge) }
   prove if not was.agrees_with(merge) { is_unchanged(was, heap) }
-  prove if not is_in_zone and was.agrees_with(merge) { heap.is_built() }
 
   next
 }

@@ -98,14 +98,10 @@ fn look_around(edit heap: Whole, offsets: [Int], sizes: [Int], edit swap: Swap) 
   proved require swap.stage is :read_start | :read_end(_) | :search(_) | :last_look
   claim is_right_step(offsets, sizes, swap, old heap, heap)
 
-  spec stage = swap.stage
   advance_swap(edit heap, edit swap)
   prove if swap.stage is :done(outcome) { outcome is :refused(:not_allocated | :no_room) }
-  prove if swap.stage is :done(:refused(:not_allocated)) { not are_in_use(offsets, heap) } by {
-    cases stage
-  }
-
-  prove if swap.stage is :done(:refused(:no_room)) { are_in_use(offsets, heap) } by { cases stage }
+  prove if swap.stage is :done(:refused(:not_allocated)) { not are_in_use(offsets, heap) }
+  prove if swap.stage is :done(:refused(:no_room)) { are_in_use(offsets, heap) }
 }
 
 // These leave the heap just as `carry_out` would if they make the swap, and otherwise as it was.

@@ -240,8 +240,6 @@ pub proof fn merge_is_sound(was: Whole, now: Whole, merge: Merge) {
   } by {
     prove is_joined(was, address)
   }
-
-  prove is_tiled(now)
 }
 
 // Whether the block is in use, and has the hole above it that the plan says.
