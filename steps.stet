@@ -224,6 +224,7 @@ fn split_across_zones(layout: Layout, split: Split) -> Bool {
 }
 
 // The caller holds the split's locks. Returns false, and changes nothing, if the hole is gone.
+// For speed, `commit_split` has a copy of this for a split that's inside one zone.
 // allow(slow-guard): each call's key is looked for among those held, which are 121 at most.
 pub inline fn make_split(layout: Layout, split: Split) -> Bool {
   rest = split.rest()
@@ -291,6 +292,7 @@ fn merge_across_zones(home: Identity, merge: Merge) -> Bool {
 }
 
 // The caller holds the merge's locks, and has seen that the tags call for it.
+// For speed, `commit_merge` has a copy of this for a merge that's inside one zone.
 // allow(slow-guard): each call's key is looked for among those held, which are 121 at most.
 pub inline fn make_merge(layout: Layout, merge: Merge) {
   (below, block, above) = (merge.below(), merge.block, merge.above())

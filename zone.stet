@@ -160,7 +160,7 @@ pub inline fn Zone.split(edit self, split: Split) {
   if @has(split.hole.end) { @seams.set_below(@slot_of(split.hole.end), last) }
 }
 
-// Makes this zone's part of a merge.
+// Makes this zone's part of a merge. `Zone.check_and_merge` has a faster copy, for a whole one.
 pub inline fn Zone.merge(edit self, merge: Merge) {
   spec was = old @seams
   claim if was.is_valid() { @seams.is_valid() }
@@ -188,7 +188,8 @@ pub inline fn Zone.merge(edit self, merge: Merge) {
 }
 
 // Makes a merge whose edges are all in this zone. Returns false, and changes nothing, if the tags
-// at the block's ends now call for another plan.
+// at the block's ends now call for another plan. For speed it has a copy of `Zone.merge`, which
+// reuses the slots that the check found.
 pub inline fn Zone.check_and_merge(edit self, merge: Merge) -> Bool {
   spec was = old @seams
   claim if was.is_valid() {
