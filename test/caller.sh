@@ -38,21 +38,30 @@ block() {
   done
 } | run
 
-# Every example in README.md has to run. One that's only a few statements gets a heap and a Client.
-for number in $(seq "$(grep -c '^```stet$' "$package/README.md")"); do
+# Prints the number of README.md's code blocks in the language $1.
+count() {
+  grep -cx '```'"$1" "$package/README.md"
+}
+
+# Every example in README.md has to run. Each whole program has to print the next `text` block. One
+# that's only a few statements gets a heap and a Client.
+programs=0
+for number in $(seq "$(count stet)"); do
   if block stet "$number" | grep -q '^fn main'; then
-    block stet "$number"
+    programs=$((programs + 1))
+    block stet "$number" | run > example.txt
+    block text "$programs" | diff - example.txt
   else
-    printf 'import local/holes { Client, Heap }\nfn main() {\n'
-    printf '  with Heap = holes.new(1 << 30, alignment: 256) {\n    var client = Client()\n'
-    block stet "$number" | sed 's/^/    /'
-    printf '  }\n}\n'
-  fi | run > "example$number.txt"
+    {
+      printf 'import local/holes { Client, Heap }\nfn main() {\n'
+      printf '  with Heap = holes.new(1 << 30, alignment: 256) {\n    var client = Client()\n'
+      block stet "$number" | sed 's/^/    /'
+      printf '  }\n}\n'
+    } | run
+  fi
 done
 
-test "$(grep -c '^thread [0-3] had offset [0-9]*, with Contention {' example1.txt)" -eq 4
-test "$(wc -l < example4.txt)" -eq 9
-block text 1 | diff - example4.txt
+test "$programs" -eq "$(count text)"
 
 run > printed.txt <<'END'
 import local/holes { Heap }
