@@ -23,7 +23,7 @@ import ./whole { Whole }
 
 // Starts a call for each request on a new heap, and steps them in any order.
 fn run(identity: Identity, requests: [Request], schedule: [Size]) -> Whole {
-  claim is_sound(result)
+  claim is_sound(result) and result.home() == identity
 
   spec layout = identity.layout
   var heap = rules.new_heap(identity), calls = List<Progress>()
@@ -36,7 +36,7 @@ fn run(identity: Identity, requests: [Request], schedule: [Size]) -> Whole {
 
   for call in schedule {
     // This is all that one call's step has to keep true for the others.
-    invariant heap.shape == layout and is_sound(heap) and calls.size == requests.size
+    invariant heap.home() == identity and is_sound(heap) and calls.size == requests.size
     invariant every at, progress in calls { is_progress_of(layout, requests[at], progress) }
 
     match copy calls[call] {

@@ -320,7 +320,7 @@ pub proof fn unchanged_is_sound(was: Whole, now: Whole) {
 }
 
 pub fn new_heap(identity: Identity) -> Whole {
-  claim result.shape == identity.layout and is_sound(result)
+  claim result.home() == identity and is_sound(result)
   claim every span: Span { not is_block(result, span) }
 
   Whole(identity)

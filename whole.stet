@@ -45,7 +45,7 @@ pub spec fn Whole.has_lists_of(self, other: Whole) -> Bool {
 
 pub fn Whole.new(identity: Identity) -> Whole {
   spec layout = identity.layout
-  claim result.shape == layout and result.is_built()
+  claim result.home() == identity and result.is_built()
   claim every address: Size {
     result.seam_at(address) == first_seam(layout.capacity, address)
   }
